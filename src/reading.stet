@@ -1,0 +1,110 @@
+// Turns the bytes of a CSV file into a Sheet.
+import csv
+import printf
+import ./field
+import ./sheet { Column, Sheet }
+
+pub data Options { has_decimal_comma: Bool = false }
+
+pub data Unreadable { message: Text }
+
+// What the first pass over the file learns about a column.
+data Survey { numbers: Int = 0, texts: Int = 0, places: Size = 0 }
+
+fn Survey.add(edit self, cell: Str) {
+  match field.parse(cell) {
+    :blank => {}
+    :text => @texts += 1
+    :number(number) => {
+      @numbers += 1
+      @places = max(@places, field.places(number))
+    }
+  }
+}
+
+fn Survey.is_numeric(self) -> Bool { @numbers > @texts }
+
+pub fn read_sheet(take bytes: List<u8>, options: Options = Options {}) -> Sheet {
+  if bytes.has(0) { fail Unreadable { message: "it isn't a CSV file in UTF-8" } }
+  parse(decode(bytes), options) catch csv.ParseError(e) { fail Unreadable { message: "{e}" } }
+}
+
+// Old exports are often in Latin-1, which any bytes can be read as.
+fn decode(take bytes: List<u8>) -> Text {
+  if bytes.utf8() is not none { return bytes.into_text() else panic("it's UTF-8") }
+  var text = ""
+  for byte in bytes { text.push_char(Char(byte)) }
+  text
+}
+
+fn parse(text: Str, options: Options) -> Sheet {
+  separator = csv.guess_separator(text)
+  var header = csv.reader(text, separator)
+  if not header.next() { fail Unreadable { message: "it's empty" } }
+  names = column_names(header.row)
+
+  var surveys = List.filled(names.size, Survey {}), lines = List<Size>()
+  each_row(text, separator, (line, cells) => {
+    lines.push(line)
+    for at, cell in cells { with_point(cell, options, plain => surveys[at].add(plain)) }
+  })
+
+  var columns = List<Column>(), positions = List<Int>()
+  for at, survey in surveys {
+    if not survey.is_numeric() { continue }
+    columns.push(Column { name: names[at], places: survey.places })
+    positions.push(at)
+  }
+
+  for edit column in columns { column.cells.reserve(lines.size) }
+  each_row(text, separator, (_, cells) => {
+    for index, at in positions {
+      with_point(cells[at], options, plain => add_cell(edit columns[index], plain))
+    }
+  })
+
+  Sheet { lines, columns }
+}
+
+// Visits each row below the header, with the line that it starts on.
+fn each_row(text: Str, separator: csv.Separator, visit: fn(Size, [Text])) {
+  var reader = csv.reader(text, separator)
+  _ = reader.next()
+  width = reader.row.size
+  while reader.next() {
+    if reader.row.size != width {
+      cells = reader.row.size.with_noun("cell")
+      fail Unreadable { message: "line {reader.line} has {cells}, but the header has {width}" }
+    }
+
+    visit(reader.line, reader.row)
+  }
+}
+
+// Passes on the cell as it would be written with a decimal point.
+fn with_point(cell: Str, options: Options, visit: fn(Str)) {
+  if not options.has_decimal_comma { return visit(cell) }
+
+  // A point then separates thousands. It becomes a comma, so that 1.500 isn't read as 1.5.
+  visit(cell.split(',').map(part => part.replace(".", ",")).join("."))
+}
+
+fn add_cell(edit column: Column, cell: Str) {
+  match field.parse(cell) {
+    :blank => column.cells.push(:blank)
+    :number(number) => column.cells.push(field.to_cell(number, column.places))
+    :text => {
+      column.strays.push(column.cells.size)
+      column.cells.push(:blank)
+    }
+  }
+}
+
+// Returns names that are safe to print. One that's empty or repeated gets its column's number.
+fn column_names(header: [Text]) -> List<Text> {
+  names = header.map(name => printf.replace_control_chars(name.trim()))
+  List.filled_by(names.size, at => {
+    is_unclear = names[at].is_empty() or names.count(name => name == names[at]) > 1
+    if is_unclear { "{names[at]}#{at + 1}" } else { names[at] }
+  })
+}

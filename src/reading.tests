@@ -1,0 +1,69 @@
+import big
+import ./sheet { Cell }
+
+fn read(text: Str) -> Sheet { read_sheet(copy text.bytes) }
+
+fn large(digits: Str) -> Cell {
+  :large(Box.of(big.Integer.parse_decimal(digits) else panic("these are digits")))
+}
+
+test "a column's numbers share one unit" {
+  column = read("x\n12.5\n-0.125\n 3 \n+.5\n2e3\n1E-2\n").columns[0]
+  expect column.places == 3
+  expect column.cells
+    == [:small(12_500), :small(-125), :small(3000), :small(500), :small(2_000_000), :small(10)]
+}
+
+test "no digit of a long number is lost" {
+  column = read("x\n-123456789012345678901234567890.1\n922337203685477580.7\n1e20\n").columns[0]
+  expect column.cells[0] == large("-1234567890123456789012345678901")
+  expect column.cells[1] == :small(Int.max_value())
+  expect column.cells[2] == large("1000000000000000000000")
+}
+
+test "any decimal reads back as it was written" (units: Int, places: u8) {
+  digits = "{units}".trim_prefix("-").pad_start(Int(places) + 1, '0')
+  point = digits.size - Int(places)
+  sign = if units < 0 { "-" } else { "" }
+  column = read("x\n{sign}{digits[..point]}.{digits[point..]}\n").columns[0]
+  expect column.places == places and column.cells == [:small(units)]
+}
+
+test "a missing value is a blank, and never a zero" {
+  column = read("id,x\n1,0\n2,{each("", " ", "NA", "n/a", "NULL", "NaN", "-")}\n").columns[1]
+  expect column.cells == [:small(0), :blank] and column.strays.is_empty()
+}
+
+test "text among numbers is a blank, and is noted" {
+  column = read("x\n1\n{each("oops", "$5", "1 000", "inf", "1e999999999")}\n3\n").columns[0]
+  expect column.cells == [:small(1), :blank, :small(3)] and column.strays == [1]
+}
+
+test "a column that's mostly text, or empty, isn't numeric" {
+  expect read("a,b,c\nx,1,\ny,2,\n3,3,\n").columns.map(column => column.name) == ["b"]
+}
+
+test "a row keeps the line that it starts on" {
+  expect read("\u{feff}note,x\r\n\"two\nlines\",1\r\n\r\nb,2\r\n").lines == [2, 5]
+}
+
+test "the separator is found" {
+  separator = each(",", ";", "\t", "|")
+  expect read("a{separator}b\n1{separator}2\n").columns.size == 2
+}
+
+test "with a decimal comma, a point isn't misread" {
+  table = read_sheet(copy "a;b\n1,5;1\n2;1\n1.500;1\n".bytes, Options { has_decimal_comma: true })
+  expect table.columns[0].cells == [:small(15), :small(20), :blank]
+}
+
+test "names are distinct and safe to print" {
+  names = read("a,a,, b ,\u{1b}c\n1,2,3,4,5\n").columns.map(column => column.name)
+  expect names == ["a#1", "a#2", "#3", "b", "\u{fffd}c"]
+}
+
+expect read_sheet(['c', 'a', 'f', 0xe9, '\n', '1']).columns[0].name == "café"
+expect read("") fails Unreadable { message: "it's empty" }
+expect read("a,b\n1,2\n3\n") fails Unreadable { message: "line 3 has 1 cell, but the header has 2" }
+expect read("a,b\n\"1,2\n") fails Unreadable { .. }
+expect read("a\u{0},\u{0}") fails Unreadable { .. }

@@ -1,0 +1,25 @@
+// The numeric columns of an export, held exactly.
+import big
+
+// A number is a whole count of its column's units. In a column with two places, 12.5 is 1250.
+pub type Cell = blank | small(Int) | large(Box<big.Integer>)
+
+pub data Column {
+  name: Text,
+  places: Size,  // The column's unit is 10^-places.
+  cells: List<Cell> = [],
+  strays: List<Size> = [],  // The rows whose cells held text. They count as blanks.
+}
+
+pub data Sheet {
+  lines: List<Size>,  // The line of the file on which each row starts.
+  columns: List<Column>,
+}
+
+pub fn Cell.of(take units: big.Integer) -> Cell {
+  if units.to_int() is some(small) { :small(small) } else { :large(Box.of(units)) }
+}
+
+pub fn Sheet.cell(self, column: Size, row: Size) -> read Cell { @columns[column].cells[row] }
+
+pub fn Sheet.all_rows(self) -> List<Size> { List.filled_by(@lines.size, row => Size(row)) }
