@@ -1,0 +1,15 @@
+// Builds the sheets and formulas that tests use.
+import big
+import ./formula { Formula, Part, Term }
+import ./reading
+import ./sheet { Sheet }
+
+pub fn sheet_of(csv: Str) -> Sheet {
+  reading.read_sheet(copy csv.bytes) catch e { panic("the example can't be read: {e.message}") }
+}
+
+pub fn formula_of(parts: [(Int, Term)]) -> Formula {
+  Formula {
+    parts: parts.map(((weight, term)) => Part { term, weight: big.Integer.from_int(weight) }),
+  }
+}
