@@ -27,6 +27,8 @@ pub fn Term.columns(self) -> List<Size> {
   }
 }
 
+pub fn Formula.terms(self) -> List<Term> { @parts.map(part => part.term) }
+
 spec fn has_blank(sheet: Sheet, term: Term, row: Size) -> Bool {
   match term {
     :constant => false
