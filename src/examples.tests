@@ -1,7 +1,9 @@
 // Builds the sheets and formulas that tests use.
 import big
 import ./formula { Formula, Part, Term }
+import ./modular
 import ./reading
+import ./relation { Relation, Weighted }
 import ./sheet { Sheet }
 
 pub fn sheet_of(csv: Str) -> Sheet {
@@ -12,4 +14,8 @@ pub fn formula_of(parts: [(Int, Term)]) -> Formula {
   Formula {
     parts: parts.map(((weight, term)) => Part { term, weight: big.Integer.from_int(weight) }),
   }
+}
+
+pub fn relation_of(parts: [(Int, Term)]) -> Relation {
+  Relation(parts.map(((weight, term)) => Weighted { term, weight: modular.of_int(weight) }))
 }

@@ -27,6 +27,25 @@ pub fn Term.columns(self) -> List<Size> {
   }
 }
 
+// Returns the product of at most two columns.
+pub fn Term.of(columns: [Size]) -> Term {
+  match columns {
+    [] => :constant
+    [column] => :column(column)
+    [left, right] => :product(min(left, right), max(left, right))
+    else => panic("a term has at most two columns")
+  }
+}
+
+// A key that sorts the constant first, then columns, and then products.
+pub fn Term.order(self) -> (Int, Int, Int) {
+  match self {
+    :constant => (0, 0, 0)
+    :column(column) => (1, column, 0)
+    :product(left, right) => (2, left, right)
+  }
+}
+
 pub fn Formula.terms(self) -> List<Term> { @parts.map(part => part.term) }
 
 spec fn has_blank(sheet: Sheet, term: Term, row: Size) -> Bool {

@@ -1,0 +1,91 @@
+// Arithmetic modulo a prime. The search works with these residues, which keep every exact equation
+// true and never outgrow a word. A false equation can look true too, about once in 2^61 tries, so
+// nothing is reported until it has been solved and counted with exact numbers.
+import big { Integer }
+import ./sheet { Cell }
+
+pub const prime: u64 = (1 << 61) - 1
+
+pub type Residue = u64 where it < prime
+
+pub fn add(a: Residue, b: Residue) -> Residue {
+  if a + b >= prime { a + b - prime } else { a + b }
+}
+
+pub fn negate(a: Residue) -> Residue {
+  if a == 0 { 0 } else { prime - a }
+}
+
+pub fn subtract(a: Residue, b: Residue) -> Residue {
+  if a >= b { a - b } else { a + prime - b }
+}
+
+pub fn multiply(a: Residue, b: Residue) -> Residue {
+  // 2^61 is 1 modulo the prime, so the product's high bits can be added to its low 61.
+  sum = ((a *% b) & prime) + (a << 3).mul_high(b)
+  if sum >= prime { sum - prime } else { sum }
+}
+
+pub fn power(base: Residue, exponent: u64) -> Residue {
+  var product: Residue = 1, square = base, rest = exponent
+  while rest > 0 {
+    if rest % 2 == 1 { product = multiply(product, square) }
+    square = multiply(square, square)
+    rest /= 2
+  }
+
+  product
+}
+
+pub fn inverse(a: Residue) -> Residue {
+  require a != 0
+
+  power(a, prime - 2)
+}
+
+pub fn dot(left: [Residue], right: [Residue]) -> Residue {
+  require left.size == right.size
+
+  var sum: Residue = 0
+  for at, value in left { sum = add(sum, multiply(value, right[at])) }
+  sum
+}
+
+// Subtracts `factor` times `other` from `values`.
+pub fn subtract_multiple(edit values: [Residue], factor: Residue, other: [Residue]) {
+  require values.size == other.size
+
+  for at, value in other { values[at] = subtract(values[at], multiply(factor, value)) }
+}
+
+pub fn of_int(number: Int) -> Residue { u64(number.floor_mod(Int(prime))) }
+
+// Returns the residue of a cell's count of units, or none for a blank.
+pub fn of_cell(cell: Cell) -> Residue? {
+  match cell {
+    :blank => none
+    :small(units) => of_int(units)
+    :large(units) => of_integer(units.value)
+  }
+}
+
+fn of_integer(number: Integer) -> Residue {
+  var residue: Residue = 0
+  for limb in reverse number.magnitude.limbs {
+    residue = add(multiply(residue, 8), limb % prime)  // 2^64 is 8 modulo the prime.
+  }
+
+  if number.negative { negate(residue) } else { residue }
+}
+
+test "residues agree with wide arithmetic" (a: Residue, b: Residue) {
+  expect i128(add(a, b)) == (i128(a) + b) % prime
+  expect i128(subtract(a, b)) == (i128(a) - b).floor_mod(prime)
+  expect i128(multiply(a, b)) == i128(a) * b % prime
+  if a != 0 { expect multiply(a, inverse(a)) == 1 }
+}
+
+test "a large cell's residue is the product of its factors'" (a: Int, b: Int) {
+  cell = Cell.of(Integer.from_int(a).mul_int(b).mul_int(b))
+  expect of_cell(cell) == multiply(of_int(a), multiply(of_int(b), of_int(b)))
+}
