@@ -19,3 +19,10 @@ pub fn formula_of(parts: [(Int, Term)]) -> Formula {
 pub fn relation_of(parts: [(Int, Term)]) -> Relation {
   Relation(parts.map(((weight, term)) => Weighted { term, weight: modular.of_int(weight) }))
 }
+
+// Returns a CSV file. The row that's numbered 0 is on line 2.
+pub fn table_of(header: Str, rows: Int, line: fn(Int) -> Text) -> Text {
+  var csv = "{header}\n"
+  for row in 0..rows { csv.add("{line(row)}\n") }
+  csv
+}
