@@ -1,5 +1,6 @@
 // Builds the sheets and formulas that tests use.
 import big
+import random
 import ./formula { Formula, Part, Term }
 import ./modular
 import ./reading
@@ -25,4 +26,10 @@ pub fn table_of(header: Str, rows: Int, line: fn(Int) -> Text) -> Text {
   var csv = "{header}\n"
   for row in 0..rows { csv.add("{line(row)}\n") }
   csv
+}
+
+// Returns a number from 1 to `most` that looks random, and is always the same for this cell.
+pub fn noise(row: Int, column: Int, most: Int = 999) -> Int {
+  var rng = random.stream(column, row)
+  1 + rng.below(most)
 }

@@ -21,3 +21,22 @@ pub fn Relation.new(parts: [Weighted]) -> Relation {
 }
 
 pub fn Relation.terms(self) -> List<Term> { @parts.map(part => part.term) }
+
+// Returns each column that it mentions once, in order.
+pub fn Relation.columns(self) -> List<Size> {
+  var columns = @parts.flat_map(part => part.term.columns()).sorted()
+  columns.dedup()
+  columns
+}
+
+// Scores how much there is to read. A coefficient counts for a little more than a term, so
+// `total = net + tax` is simpler than `total = 1.2 * net`, which is simpler than a longer sum.
+pub fn Relation.complexity(self) -> Int {
+  var sizes = Set<Residue>(), products = 0
+  for part in @parts {
+    if part.term is :product(_, _) { products += 1 }
+    if part.term is not :constant { sizes.add(min(part.weight, modular.negate(part.weight))) }
+  }
+
+  2 * @parts.size + products + 3 * (sizes.size - 1)
+}

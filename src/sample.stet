@@ -1,0 +1,73 @@
+// Draws a random block of the table that has no blanks in it.
+import random { Rng }
+import ./modular { Residue }
+import ./pool { Pool, majority }
+
+// Rows beyond what the constant and the columns can be made to fit, whatever they hold.
+const spare_rows = 2
+
+// Rows that are always left out, so that they can confirm what the sample suggests.
+pub const held_out_rows = 3
+
+pub data Sample {
+  rows: List<Size>,      // Rows of the sheet.
+  columns: List<Strip>,  // In a random order.
+}
+
+pub data Strip { column: Size, residues: List<Residue> }
+
+// Returns the most columns that a sample from this pool can have.
+pub fn widest(pool: Pool) -> Int {
+  min(pool.columns.size, max(pool.rows.size - held_out_rows - spare_rows - 1, 3))
+}
+
+// Returns a sample of at most `width` columns.
+pub fn draw(pool: Pool, width: Int, edit rng: Rng) -> Sample {
+  var order = List.filled_by(pool.columns.size, column => Size(column))
+  rng.shuffle(edit order)
+
+  var columns = List<Size>(), complete = copy pool.columns[order[0]].filled
+  for column in order {
+    if columns.size == width { break }
+    filled = pool.columns[column].filled
+    if complete.count_shared(filled) < rows_needed(columns.size + 1) { continue }
+    complete.retain_all(filled)
+    columns.push(column)
+  }
+
+  if columns.size < 2 { return Sample { rows: [], columns: [] } }
+  height = min(columns.size + 1 + spare_rows, complete.count() - held_out_rows)
+
+  // Random rows would seldom show what a column of mostly zeros does, so favor one column's others.
+  var positions = List<Size>(), unusual = copy pool.columns[columns[0]].unusual
+  unusual.retain_all(complete)
+  for _ in 0..rng.below(4) {
+    position = pool.pick(edit unusual, edit rng) else break
+    complete.remove(position)
+    positions.push(position)
+  }
+
+  while positions.size < height {
+    positions.push(pool.pick(edit complete, edit rng) else panic("there are more rows than that"))
+  }
+
+  rng.shuffle(edit columns)
+  Sample {
+    rows: positions.map(position => pool.rows[position]),
+    columns: columns.map(column => {
+      Strip { column, residues: positions.map(position => pool.columns[column].residues[position]) }
+    }),
+  }
+}
+
+// Where rows are scarce, a narrow sample does without spare ones.
+fn rows_needed(width: Int) -> Int {
+  width + 1 + held_out_rows + if width > 3 { spare_rows } else { 0 }
+}
+
+// Counts the rows that differ from the usual value. A column that differs in just one row can be
+// made to explain anything about that row.
+pub fn Strip.variety(self) -> Int {
+  usual = majority(@residues)
+  @residues.count(residue => residue != usual)
+}

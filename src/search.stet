@@ -1,0 +1,78 @@
+// Proposes relations, by elimination on many random samples.
+//
+// A sample only reveals a formula if it has all of the formula's columns and none of the rows that
+// break it. Wide samples are likely to have the columns, and narrow ones to miss the breaking rows
+// and the blanks, so the work is shared among a range of widths.
+import parallel
+import random
+import ./fitting
+import ./pool { Pool }
+import ./relation { Relation }
+import ./sample
+import ./settings { Settings }
+
+pub data Proposal {
+  relation: Relation,
+  sample: List<Size>,  // The rows that produced it.
+  break_rate: F64,     // An estimate.
+}
+
+// Samples of one width. The batches don't depend on the number of cores, so nor does the result.
+data Batch { width: Int, samples: Int }
+
+const batches_per_width = 4
+
+// `share` is how much of a full search to do, from 0 to 1.
+pub fn propose(pool: Pool, settings: Settings, share: F64 = 1.0) -> List<Proposal> {
+  batches = plan(pool, F64(settings.effort), share)
+  found = parallel.filled_by(batches.size, at => run(pool, settings, batches[at], seed: at))
+  distinct(found.join([]))
+}
+
+// Keeps one proposal for each relation. The smallest sample leaves the most rows to confirm it.
+pub fn distinct(proposals: [Proposal]) -> List<Proposal> {
+  var seen = Set<Relation>()
+  var kept = List<Proposal>()
+  for proposal in proposals.sorted_by(each => each.sample.size) {
+    if seen.add(proposal.relation) { kept.push(proposal) }
+  }
+
+  kept
+}
+
+// About how many multiplications a sample takes.
+fn cost(width: Int) -> F64 { 2.0 * F64(width + 3).powi(3) + 10_000.0 }
+
+fn plan(pool: Pool, effort: F64, share: F64) -> List<Batch> {
+  columns = pool.columns.size
+
+  // At any width, this much work puts three given columns in the same sample dozens of times.
+  work = max(40.0 * cost(columns), 1e8) * share
+
+  var batches = List<Batch>(), width = sample.widest(pool)
+  while width >= 2 {
+    // A narrow table has so few choices of columns that more samples would only repeat them.
+    enough = F64(32 + 4 * columns) * (F64(columns) / F64(width)).powi(3)
+    samples = effort * min(work / cost(width), enough) / F64(batches_per_width)
+    batch = Batch { width, samples: samples.ceil().to_int() else panic("the work is finite") }
+    batches.grow_by(batches_per_width, batch)
+    width = min(width - 1, (2 * width + 2) / 3)
+  }
+
+  batches
+}
+
+fn run(pool: Pool, settings: Settings, batch: Batch, seed: Int) -> List<Proposal> {
+  var rng = random.stream(1, seed), proposed = Set<Relation>(), proposals = List<Proposal>()
+  for _ in 0..batch.samples {
+    drawn = sample.draw(pool, batch.width, edit rng)
+    for relation in fitting.relations_in(drawn, settings.max_terms) {
+      if proposed.has(relation) { continue }
+      break_rate = pool.screen(relation, settings.tolerance) else continue
+      proposed.add(relation)
+      proposals.push(Proposal { relation, sample: drawn.rows, break_rate })
+    }
+  }
+
+  proposals
+}
