@@ -1,0 +1,87 @@
+// Decides whether the rows that support a formula really say something. Any few rows fit some
+// formula, and so do any number of repeated rows, or rows of zeros.
+import ./formula { Formula, Tally, Term }
+import ./modular { Residue }
+import ./pool { majority }
+import ./sheet { Sheet }
+import ./tolerance { Tolerance }
+
+// A formula needs this many more different rows than it has coefficients to choose.
+const extra_distinct_rows = 3
+
+// Where a term isn't at its usual value, a formula needs this much support for each break.
+const support_per_break = 3
+
+pub fn is_convincing(
+  sheet: Sheet,
+  formula: Formula,
+  sample: [Size],
+  tally: Tally,
+  tolerance: Tolerance,
+) -> Bool {
+  terms = formula.terms()
+  tolerance.allows(tally.breaking.size, tally.tested())
+    and terms.all(term => holds_where_unusual(sheet, term, tally))
+    and has_distinct_rows(sheet, terms, tally.supporting)
+    and is_settled_by(sheet, terms, tally.supporting, except: sample)
+}
+
+// Two columns that are nearly always zero are nearly always equal. What matters is whether they
+// still are when one of them isn't zero.
+fn holds_where_unusual(sheet: Sheet, term: Term, tally: Tally) -> Bool {
+  if tally.breaking.is_empty() { return true }
+  usual = majority(spread(tally.supporting, 255).map(row => value(sheet, term, row)))
+  var needed = support_per_break * tally.breaking.count(row => value(sheet, term, row) != usual)
+  for row in tally.supporting {
+    if needed == 0 { break }
+    if value(sheet, term, row) != usual { needed -= 1 }
+  }
+
+  needed == 0
+}
+
+fn has_distinct_rows(sheet: Sheet, terms: [Term], rows: [Size]) -> Bool {
+  var seen = Set<List<Residue>>()
+  for row in rows {
+    seen.add(terms.map(term => value(sheet, term, row)))
+    if seen.size == terms.size - 1 + extra_distinct_rows { return true }
+  }
+
+  false
+}
+
+// Says whether the rows outside the sample would have produced the same formula by themselves.
+// They support it, so they would if they're varied enough to allow no other.
+fn is_settled_by(sheet: Sheet, terms: [Term], rows: [Size], except: [Size]) -> Bool {
+  var pivots = List<(Int, List<Residue>)>()
+  for row in rows {
+    if except.has(row) { continue }
+    var values: List<Residue> = terms.map(term => value(sheet, term, row))
+    for (at, pivot) in pivots { modular.subtract_multiple(edit values, values[at], pivot) }
+    at = values.find_where(residue => residue != 0) else continue
+    scale = modular.inverse(values[at])
+    for edit residue in values { residue = modular.multiply(residue, scale) }
+    pivots.push((at, values))
+    if pivots.size == terms.size - 1 { return true }
+  }
+
+  false
+}
+
+// Returns at most `count` rows, evenly spaced.
+pub fn spread(rows: [Size], count: Size) -> List<Size> {
+  if rows.size <= count { return copy rows }
+  List.filled_by(count, at => rows[at * rows.size / count])
+}
+
+fn value(sheet: Sheet, term: Term, row: Size) -> Residue {
+  match term {
+    :constant => 1
+    :column(column) => cell(sheet, column, row)
+    :product(left, right) => modular.multiply(cell(sheet, left, row), cell(sheet, right, row))
+  }
+}
+
+fn cell(sheet: Sheet, column: Size, row: Size) -> Residue {
+  modular.of_cell(sheet.cell(column, row)) else panic("a row that was tested has no blank")
+}
