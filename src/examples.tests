@@ -1,10 +1,13 @@
 // Builds the sheets and formulas that tests use.
 import big
 import random
+import ./discover { discover }
+import ./entries
 import ./formula { Formula, Part, Term }
 import ./modular
 import ./reading
 import ./relation { Relation, Weighted }
+import ./settings { Settings }
 import ./sheet { Sheet }
 
 pub fn sheet_of(csv: Str) -> Sheet {
@@ -32,4 +35,13 @@ pub fn table_of(header: Str, rows: Int, line: fn(Int) -> Text) -> Text {
 pub fn noise(row: Int, column: Int, most: Int = 999) -> Int {
   var rng = random.stream(column, row)
   1 + rng.below(most)
+}
+
+// Runs the whole search, and returns a line for each formula, with the rows that break it.
+pub fn formulas_in(csv: Str, settings: Settings = Settings {}) -> List<Text> {
+  sheet = sheet_of(csv)
+  entries.arrange(sheet, discover(sheet, settings)).map(entry => {
+    breaking = entry.listed.finding.breaking
+    entry.equation(sheet) + if breaking.is_empty() { "" } else { " except {breaking}" }
+  })
 }

@@ -1,5 +1,6 @@
 // These tests run the real main on a simulated machine.
 import server/scenarios { CommandResult, run_command }
+import ./examples { noise, table_of }
 
 fn with_file(contents: Str, scene: fn()) {
   scenarios.run(main, autostart: false, files: [("in.csv", contents)], scene)
@@ -10,6 +11,8 @@ test "the summary says what was read, from a file or standard input" with scenar
   expected = """
     Read 3 rows, with 1 numeric column.
     Text counts as blank in 1 cell of x, from line 3.
+
+    No formulas were found.
 
     """
   with_file(csv, () => {
@@ -28,5 +31,44 @@ test "input that can't be read exits with 2" with scenarios {
     }
 
     expect run_command("").exit_code == 2
+  })
+}
+
+// An order's total is its net plus 20% tax. Two totals are wrong, and one tax is missing.
+fn orders() -> Text {
+  table_of("id,net,tax,total,currency", 40, row => {
+    net = 5 * noise(row, 0)
+    tax = if row == 4 { "" } else { "{net / 5}" }
+    "{row},{net},{tax},{net + net / 5}{if row is 7 | 20 { ".01" } else { "" }},978"
+  })
+}
+
+test "the report has the formulas, their support and the rows that break them" with scenarios {
+  expected = """
+    Read 40 rows, with 5 numeric columns.
+    Left out for never changing: currency.
+
+    1. tax = 0.2 * net
+       Supported by 39 rows (34 beyond its sample), broken by 0, blank in 1.
+
+    2. total = 1.2 * net
+       Supported by 38 rows (33 beyond its sample), broken by 2.
+         line 9: total is 1302.01, but the formula gives 1302
+         line 22: total is 5640.01, but the formula gives 5640
+
+    """
+  with_file(orders(), () => {
+    expect run_command("in.csv") == CommandResult { stdout: expected }
+  })
+}
+
+test "options set the tolerance, and how many rows are shown" with scenarios {
+  with_file(orders(), () => {
+    expect not run_command("in.csv --tolerance 0").stdout.contains("total")
+    short = run_command("in.csv --show 1").stdout
+    expect short.contains("line 9:") and not short.contains("line 22:")
+    expect short.contains("broken by 2") and short.contains("and 1 more, which --all lists")
+    expect run_command("in.csv --show 1 --all").stdout.contains("line 22:")
+    expect run_command("in.csv {each("--tolerance 21", "--terms 0", "--effort 0")}").exit_code == 2
   })
 }

@@ -29,8 +29,8 @@ pub fn Relation.columns(self) -> List<Size> {
   columns
 }
 
-// Scores how much there is to read. A coefficient counts for a little more than a term, so
-// `total = net + tax` is simpler than `total = 1.2 * net`, which is simpler than a longer sum.
+// Scores how much there is to read. Each different coefficient counts for a little more than a
+// term, so that a plain sum is simpler than a scaled one.
 pub fn Relation.complexity(self) -> Int {
   var sizes = Set<Residue>(), products = 0
   for part in @parts {

@@ -1,7 +1,20 @@
 // Writes the report that the user reads.
+import ./judge { Listed }
+import ./entries { Entry, arrange }
+import ./equation
+import ./finding { Finding }
 import ./sheet { Sheet }
 
-pub fn write(sheet: Sheet) -> Text { summary(sheet).map(line => "{line}\n").join("") }
+pub fn write(sheet: Sheet, listed: [Listed], rows_to_show: Size) -> Text {
+  var paragraphs: List<List<Text>> = [summary(sheet)]
+  entries = arrange(sheet, listed)
+  for at, entry in entries {
+    paragraphs.push(describe(sheet, entry, at + 1, rows_to_show))
+  }
+
+  if entries.is_empty() { paragraphs.push(["No formulas were found."]) }
+  paragraphs.map(lines => lines.join("\n")).join("\n\n") + "\n"
+}
 
 fn summary(sheet: Sheet) -> List<Text> {
   rows = sheet.lines.size.with_noun("row")
@@ -12,5 +25,41 @@ fn summary(sheet: Sheet) -> List<Text> {
     lines.push("Text counts as blank in {cells} of {column.name}, from line {sheet.lines[first]}.")
   }
 
+  constants =
+    sheet.columns.filter_map(column => if column.is_constant() { column.name } else { none })
+  if not constants.is_empty() {
+    lines.push("Left out for never changing: {constants.join(", ")}.")
+  }
+
   lines
+}
+
+fn describe(sheet: Sheet, entry: Entry, number: Int, rows_to_show: Size) -> List<Text> {
+  finding = entry.listed.finding
+  var lines: List<Text> = ["{number}. {entry.equation(sheet)}", "   {counts(finding)}"]
+  for row in finding.breaking.first_items(rows_to_show) {
+    lines.push("     {breaking_row(sheet, entry, row)}")
+  }
+
+  hidden = finding.breaking.size - rows_to_show
+  if hidden > 0 {
+    lines.push("     and {hidden.with_commas()} more, which --all lists")
+  }
+
+  lines
+}
+
+fn counts(finding: Finding) -> Text {
+  support =
+    "{finding.support.with_noun("row")} ({finding.confirming.with_commas()} beyond its sample)"
+  blanks = if finding.blanks == 0 { "" } else { ", blank in {finding.blanks.with_commas()}" }
+  "Supported by {support}, broken by {finding.breaking.size.with_commas()}{blanks}."
+}
+
+fn breaking_row(sheet: Sheet, entry: Entry, row: Size) -> Text {
+  formula = entry.listed.finding.formula
+  recorded = equation.recorded(sheet, entry.target, row) else panic("a break has no blank")
+  expected = equation.expected(sheet, formula, entry.target, row) else panic("a break has no blank")
+  name = equation.quoted(sheet.columns[entry.target].name)
+  "line {sheet.lines[row]}: {name} is {recorded.text()}, but the formula gives {expected.text()}"
 }

@@ -17,6 +17,11 @@ pub data Proposal {
   break_rate: F64,     // An estimate.
 }
 
+// A key that sorts the simplest first, then the least broken, and then the furthest left.
+pub fn Proposal.preference(self) -> (Int, F64, List<Size>) {
+  (@relation.complexity(), @break_rate, @relation.columns())
+}
+
 // Samples of one width. The batches don't depend on the number of cores, so nor does the result.
 data Batch { width: Int, samples: Int }
 

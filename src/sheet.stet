@@ -23,3 +23,8 @@ pub fn Cell.of(take units: big.Integer) -> Cell {
 pub fn Sheet.cell(self, column: Size, row: Size) -> read Cell { @columns[column].cells[row] }
 
 pub fn Sheet.all_rows(self) -> List<Size> { List.filled_by(@lines.size, row => Size(row)) }
+
+pub fn Column.is_constant(self) -> Bool {
+  first = @cells.first_where(cell => cell is not :blank) else return true
+  @cells.all(cell => cell is :blank or cell == first)
+}

@@ -1,0 +1,26 @@
+// Chooses which formulas to list.
+import ./judge { Listed }
+import ./known { Known }
+import ./pool { Pool }
+import ./search { Proposal }
+import ./settings { Settings }
+import ./sheet { Sheet }
+
+pub fn discover(sheet: Sheet, settings: Settings) -> List<Listed> {
+  pool = Pool(sheet, sheet.all_rows())
+  choose(sheet, search.propose(pool, settings), settings)
+}
+
+// Lists the simplest formulas first, so that it's their consequences that are left out.
+fn choose(sheet: Sheet, proposals: [Proposal], settings: Settings) -> List<Listed> {
+  rows = sheet.all_rows()
+  var known = Known(), listed = List<Listed>()
+  for proposal in proposals.sorted_by(each => each.preference()) {
+    if known.implies(proposal.relation) { continue }
+    fit = judge.fit(sheet, proposal, rows, settings) else continue
+    listed.push(fit.listed(sheet, rows) else continue)
+    known.add(fit.relation)
+  }
+
+  listed
+}

@@ -1,0 +1,82 @@
+import ./examples { formulas_in, noise, table_of }
+
+test "a chain of sums is listed as its links, without what follows from them" {
+  csv = table_of("a,b,subtotal,fee,total", 50, row => {
+    (a, b, fee) = (noise(row, 0), noise(row, 1), noise(row, 2))
+    "{a},{b},{a + b},{fee},{a + b + fee}"
+  })
+
+  expect formulas_in(csv) == ["subtotal = a + b", "total = subtotal + fee"]
+}
+
+test "three copies of a column make two formulas" {
+  csv = table_of("a,b,c", 30, row => List.filled(3, "{noise(row, 0)}").join(","))
+  expect formulas_in(csv) == ["b = a", "c = a"]
+}
+
+test "coefficients of any size are exact" {
+  csv = table_of("x,y", 20, row => "1e{row},1.234567890123456789012345678901e{row}")
+  expect formulas_in(csv) == ["y = 1.234567890123456789012345678901 * x"]
+}
+
+test "a formula is found though no row is complete" {
+  csv = table_of("a,b,c,d,e,f", 120, row => {
+    var cells = List.filled_by(6, column => "{noise(row, column)}")
+    cells[5] = "{noise(row, 0) - 2 * noise(row, 1)}"
+    cells[row % 6] = ""
+    cells.join(",")
+  })
+
+  expect formulas_in(csv) == ["a = 2 * b + f"]
+}
+
+test "a sum that would hold if blanks were zeros isn't claimed" {
+  csv = table_of("a,b,c,total", 60, row => {
+    (a, b, c) = (noise(row, 0), noise(row, 1), noise(row, 2))
+    if row % 2 == 0 { "{a},{b},,{a + b}" } else { "{a},,{c},{a + c}" }
+  })
+
+  expect formulas_in(csv) == ["total = a + b", "total = a + c"]
+}
+
+test "seven rows are enough for a sum, and five aren't" {
+  rows = each(5, 7)
+  csv = table_of(
+    "a,b,c",
+    rows,
+    row => "{noise(row, 0)},{noise(row, 1)},{noise(row, 0) + noise(row, 1)}",
+  )
+  expect formulas_in(csv).size == Int(rows == 7)
+}
+
+fn noise_line(row: Int, columns: Int, most: Int) -> Text {
+  List.filled_by(columns, column => "{noise(row, column, most)}").join(",")
+}
+
+test "noise has no formulas, even with more columns than rows, or with its rows repeated" {
+  (distinct, copies) = each((8, 1), (4, 20), (30, 1))
+  csv = table_of(
+    "a,b,c,d,e,f,g,h,i,j",
+    distinct * copies,
+    row => noise_line(row % distinct, 10, 999),
+  )
+  expect formulas_in(csv).is_empty()
+}
+
+test "columns that are nearly always zero aren't called equal" {
+  csv = table_of("a,b", 1000, row => {
+    a = if row % 50 == 0 { noise(row, 0) } else { 0 }
+    "{a},{if row % 250 == 0 { a } else if row % 50 == 1 { 7 } else { 0 }}"
+  })
+
+  expect formulas_in(csv).is_empty()
+}
+
+test "a formula between columns that are nearly always zero is found" {
+  csv = table_of("id,refund,refund_tax", 1000, row => {
+    refund = if row % 100 == 0 { 5 * noise(row, 0) } else { 0 }
+    "{row},{refund},{refund / 5}"
+  })
+
+  expect formulas_in(csv) == ["refund_tax = 0.2 * refund"]
+}

@@ -1,0 +1,33 @@
+// Takes a proposal from residues to exact numbers, and tests it on the rest of the rows.
+import ./evidence
+import ./finding { Finding }
+import ./formula { Formula, Tally }
+import ./relation { Relation }
+import ./search { Proposal }
+import ./settings { Settings }
+import ./sheet { Sheet }
+import ./solve { solve }
+
+// A formula that's convincing in the rows that it was tested on.
+pub data Fit { relation: Relation, formula: Formula, sample: List<Size>, tally: Tally }
+
+pub fn fit(sheet: Sheet, proposal: Proposal, rows: [Size], settings: Settings) -> Fit? {
+  formula = try solve(sheet, proposal.relation.terms(), proposal.sample)
+  tally = formula.tally(sheet, rows)
+  if not evidence.is_convincing(sheet, formula, proposal.sample, tally, settings.tolerance) {
+    return none
+  }
+
+  Fit { relation: proposal.relation, formula, sample: proposal.sample, tally }
+}
+
+pub data Listed {
+  relation: Relation,
+  finding: Finding,
+  examples: List<Size>,  // Some of the rows that support it.
+}
+
+pub fn Fit.listed(self, sheet: Sheet, rows: [Size]) -> Listed? {
+  finding = try Finding.of(sheet, @formula, @sample, rows)
+  Listed { relation: @relation, finding, examples: evidence.spread(@tally.supporting, 64) }
+}
