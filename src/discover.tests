@@ -80,3 +80,35 @@ test "a formula between columns that are nearly always zero is found" {
 
   expect formulas_in(csv) == ["refund_tax = 0.2 * refund"]
 }
+
+test "a product is found, with the rows that break it" {
+  csv = table_of("price,quantity,fee,total", 60, row => {
+    (price, quantity, fee) = (noise(row, 0), noise(row, 1, 9), noise(row, 2))
+    "{price}e-2,{quantity},{fee}e-1,{price * quantity + 10 * fee + Int(row is 3 | 44)}e-2"
+  })
+
+  expect formulas_in(csv) == ["total = price * quantity + fee except [3, 44]"]
+}
+
+test "two products and a square are found" {
+  csv = table_of("a,b,c,d,mixed,area", 60, row => {
+    (a, b, c, d) = (noise(row, 0), noise(row, 1), noise(row, 2), noise(row, 3))
+    "{a},{b},{c},{d},{a * b - 3 * c * d + 7},{a * a}"
+  })
+
+  expect formulas_in(csv) == ["mixed = a * b - 3 * c * d + 7", "area = a * a"]
+}
+
+test "a product isn't listed again with a sum multiplied out" {
+  csv = table_of("a,b,sum,rate,scaled", 60, row => {
+    (a, b, rate) = (noise(row, 0), noise(row, 1), noise(row, 2))
+    "{a},{b},{a + b},{rate},{(a + b) * rate}"
+  })
+
+  expect formulas_in(csv) == ["sum = a + b", "scaled = sum * rate"]
+}
+
+test "a flag isn't reported as its own square, nor an amount as itself times its flag" {
+  csv = table_of("flag,amount", 60, row => "{row % 2},{row % 2 * noise(row, 0)}")
+  expect formulas_in(csv).is_empty()
+}

@@ -1,4 +1,5 @@
 // Gauss-Jordan elimination on the residues of a sample of rows.
+import random { Rng }
 import ./modular { Residue }
 
 // Starts as the equations y = Ax, with a y for each row and an x for each column. Each pivot swaps
@@ -50,6 +51,38 @@ pub fn Tableau.dependency(self, column: Int) -> List<Residue>? {
     @pivot_rows.map(pivot => if pivot is some(row) { @entries[row][column] } else { 0 })
   weights[column] = 1
   weights
+}
+
+pub fn Tableau.spare_count(self) -> Int { @spare_rows.size }
+
+// Returns a random weight for each row, under which every column adds up to zero. So a new column
+// that doesn't is no sum of them, and one dot product shows that.
+pub fn Tableau.probe(self, edit rng: Rng) -> List<Residue> {
+  var weights = List.filled(@entries.size, Residue(0))
+  for spare in @spare_rows {
+    weights[spare] = rng.next() % modular.prime
+    for column, pivot in @pivot_rows {
+      row = pivot else continue
+      weights[row] =
+        modular.subtract(weights[row], modular.multiply(weights[spare], @entries[spare][column]))
+    }
+  }
+
+  weights
+}
+
+// Takes a new column that's a sum of the others, and returns the weight that each has in it.
+pub fn Tableau.express(self, values: [Residue]) -> List<Residue> {
+  inputs: List<Residue> = @pivot_rows.map(pivot => if pivot is some(row) { values[row] } else { 0 })
+  @pivot_rows.map(pivot => if pivot is some(row) { modular.dot(@entries[row], inputs) } else { 0 })
+}
+
+test "a new column is recognized as a sum of the others, or not" {
+  tableau = Tableau([[1, 2, 3, 4], [2, 4, 6, 8], [2, 9, 4, 1]])
+  var rng = random.new(1)
+  probe = tableau.probe(edit rng)
+  expect modular.dot(probe, [4, 13, 10, 9]) == 0 and tableau.express([4, 13, 10, 9]) == [2, 0, 1]
+  expect modular.dot(probe, [4, 13, 10, 8]) != 0
 }
 
 test "a column that's a sum of earlier ones is found, with just those" {

@@ -77,7 +77,13 @@ fn right_side(sheet: Sheet, formula: Formula, target: Size) -> List<Addend> {
     Addend { coefficient: Fraction(written_weight(sheet, part).neg(), divisor), term: part.term }
   })
 
-  addends.sorted_by(addend => (addend.coefficient.is_negative(), -addend.term.columns().size))
+  // The constant goes last, unless that would begin with a minus sign, as in `-x + 100`.
+  adds_a_column =
+    addends.any(addend => addend.term != :constant and not addend.coefficient.is_negative())
+  addends.sorted_by(addend => {
+    goes_last = addend.term == :constant and adds_a_column
+    (goes_last, addend.coefficient.is_negative(), -addend.term.columns().size)
+  })
 }
 
 fn target_part(formula: Formula, target: Size) -> Part {

@@ -33,6 +33,7 @@ test "the target isn't on both sides" {
 expect shown("unit price,2025\n1,-1\n", [(1, :column(0)), (1, :column(1))])
   == "[2025] = -[unit price]"
 
+expect shown("x,y\n1,99\n", [(-100, :constant), (1, :column(0)), (1, :column(1))]) == "y = 100 - x"
 expect shown("tax\n0\n", [(1, :column(0))]) == "tax = 0"
 
 test "a row's recorded and expected values are exact" {

@@ -43,6 +43,29 @@ pub fn inverse(a: Residue) -> Residue {
   power(a, prime - 2)
 }
 
+// Inverts many residues for the price of one, by inverting their product.
+pub fn inverses(values: [Residue]) -> List<Residue> {
+  var results = List<Residue>(), product: Residue = 1
+  for value in values {
+    results.push(product)
+    product = multiply(product, value)
+  }
+
+  var rest = inverse(product)
+  for at, value in reverse values {
+    results[at] = multiply(results[at], rest)
+    rest = multiply(rest, value)
+  }
+
+  results
+}
+
+pub fn multiply_each(left: [Residue], right: [Residue]) -> List<Residue> {
+  require left.size == right.size
+
+  List.filled_by(left.size, at => multiply(left[at], right[at]))
+}
+
 pub fn dot(left: [Residue], right: [Residue]) -> Residue {
   require left.size == right.size
 
@@ -84,6 +107,8 @@ test "residues agree with wide arithmetic" (a: Residue, b: Residue) {
   expect i128(multiply(a, b)) == i128(a) * b % prime
   if a != 0 { expect multiply(a, inverse(a)) == 1 }
 }
+
+expect inverses([2, 3, 5]) == [inverse(2), inverse(3), inverse(5)]
 
 test "a large cell's residue is the product of its factors'" (a: Int, b: Int) {
   cell = Cell.of(Integer.from_int(a).mul_int(b).mul_int(b))

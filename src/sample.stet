@@ -67,7 +67,7 @@ fn rows_needed(width: Int) -> Int {
 
 // Counts the rows that differ from the usual value. A column that differs in just one row can be
 // made to explain anything about that row.
-pub fn Strip.variety(self) -> Int {
-  usual = majority(@residues)
-  @residues.count(residue => residue != usual)
+pub fn variety(residues: [Residue]) -> Int {
+  usual = majority(residues)
+  residues.count(residue => residue != usual)
 }

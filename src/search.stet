@@ -71,7 +71,7 @@ fn run(pool: Pool, settings: Settings, batch: Batch, seed: Int) -> List<Proposal
   var rng = random.stream(1, seed), proposed = Set<Relation>(), proposals = List<Proposal>()
   for _ in 0..batch.samples {
     drawn = sample.draw(pool, batch.width, edit rng)
-    for relation in fitting.relations_in(drawn, settings.max_terms) {
+    for relation in fitting.relations_in(drawn, settings.max_terms, edit rng) {
       if proposed.has(relation) { continue }
       break_rate = pool.screen(relation, settings.tolerance) else continue
       proposed.add(relation)
