@@ -2,6 +2,7 @@
 import ./judge { Listed }
 import ./known { Known }
 import ./pool { Pool }
+import ./repair
 import ./search { Proposal }
 import ./settings { Settings }
 import ./sheet { Sheet }
@@ -17,7 +18,8 @@ fn choose(sheet: Sheet, proposals: [Proposal], settings: Settings) -> List<Liste
   var known = Known(), listed = List<Listed>()
   for proposal in proposals.sorted_by(each => each.preference()) {
     if known.implies(proposal.relation) { continue }
-    fit = judge.fit(sheet, proposal, rows, settings) else continue
+    first = judge.fit(sheet, proposal, rows, settings) else continue
+    fit = repair.complete(sheet, first, rows, known, settings) else continue
     listed.push(fit.listed(sheet, rows) else continue)
     known.add(fit.relation)
   }

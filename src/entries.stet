@@ -8,8 +8,7 @@ pub data Entry { listed: Listed, target: Size }
 pub fn arrange(sheet: Sheet, listed: [Listed]) -> List<Entry> {
   var entries = List<Entry>()
 
-  // A formula with few possible targets chooses before the others can take them.
-  for each in listed.sorted_by(one => equation.possible_targets(one.relation.terms()).size) {
+  for each in listed.sorted_by(one => turn(one)) {
     taken = entries.filter_map(entry => if overlaps(sheet, entry.listed, each) {
       entry.target
     } else {
@@ -23,6 +22,12 @@ pub fn arrange(sheet: Sheet, listed: [Listed]) -> List<Entry> {
   }
 
   entries.sorted_by(entry => entry.target)
+}
+
+// A formula with few possible targets chooses before the others can take them. Then it goes from
+// left to right, since later columns tend to be calculated from earlier ones.
+fn turn(listed: Listed) -> (Int, List<Size>) {
+  (equation.possible_targets(listed.relation.terms()).size, listed.relation.columns().reversed())
 }
 
 // Formulas that apply to different rows can have the same target.

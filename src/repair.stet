@@ -1,0 +1,142 @@
+// Looks for a missing term before any row is accused.
+//
+// If refunds are rare, `net = gross` holds in all but a few rows. Nothing is wrong with those rows,
+// since the real formula is `net = gross - refund`. Such a term keeps one value in the supporting
+// rows, and moves in step with the error in the breaking ones.
+import ./evidence { spread }
+import ./fitting
+import ./formula { Term }
+import ./judge { Fit }
+import ./known { Known }
+import ./modular { Residue }
+import ./pool { Pool }
+import ./relation { Relation, Weighted }
+import ./search { Proposal }
+import ./settings { Settings }
+import ./sheet { Sheet }
+
+// Each attempt counts over all the rows, so only the likeliest are made.
+const max_attempts = 4
+
+// A relation with one more term, and the positions of the breaking rows that it mends.
+data Extension { relation: Relation, mended: List<Size> }
+
+// Adds terms for as long as each gains support. Returns none if the formula turns out to be a
+// known one with a term left off.
+pub fn complete(
+  sheet: Sheet,
+  take fit: Fit,
+  rows: [Size],
+  known: Known,
+  settings: Settings,
+) -> Fit? {
+  if fit.tally.breaking.is_empty() { return fit }
+  pool = Pool(
+    sheet,
+    Set.of(fit.sample + spread(fit.tally.supporting, 32) + spread(fit.tally.breaking, 32)).keys(),
+  )
+  extensions = extensions_of(fit.relation, pool)
+  if extensions.any(extension => known.implies(extension.relation)) { return none }
+
+  allowed =
+    extensions.filter(extension => fitting.is_formula(extension.relation, settings.max_terms))
+  for extension in allowed.first_items(max_attempts) {
+    proposal = Proposal {
+      relation: extension.relation,
+      sample: sample_for(extension, fit, pool),
+      break_rate: 0.0,
+    }
+
+    longer = judge.fit(sheet, proposal, rows, settings) else continue
+    if longer.tally.supporting.size > fit.tally.supporting.size {
+      return complete(sheet, longer, rows, known, settings)
+    }
+  }
+
+  fit
+}
+
+// Returns the extensions that mend the most rows first, and then the simplest.
+fn extensions_of(relation: Relation, pool: Pool) -> List<Extension> {
+  var supporting = List<Size>(), errors = List<(Size, Residue)>()
+  for position in 0..pool.rows.size {
+    error = pool.residual(relation, position) else continue
+    if error == 0 { supporting.push(position) } else { errors.push((position, error)) }
+  }
+
+  var extensions = List<Extension>()
+  for term in every_term(pool.columns.size) {
+    usual = steady_value(pool, term, supporting) else continue
+    if relation.terms().has(term) { continue }
+    extensions.push(extend(relation, term, usual, pool, errors) else continue)
+  }
+
+  extensions.sorted_by(extension => (-extension.mended.size, extension.relation.complexity()))
+}
+
+fn every_term(columns: Size) -> List<Term> {
+  var terms = List<Term>()
+  for left in 0..columns {
+    terms.push(:column(left))
+    for right in left..columns { terms.push(:product(left, right)) }
+  }
+
+  terms
+}
+
+// Returns the term's value, if it has just one in these positions.
+fn steady_value(pool: Pool, term: Term, positions: [Size]) -> Residue? {
+  var steady: Residue? = none
+  for position in positions {
+    value = pool.value(term, position) else continue
+    if steady is some(earlier) and earlier != value { return none }
+    steady = value
+  }
+
+  steady
+}
+
+// Adds a multiple of `term - usual`, choosing the multiple that cancels the most errors.
+fn extend(
+  relation: Relation,
+  term: Term,
+  usual: Residue,
+  pool: Pool,
+  errors: [(Size, Residue)],
+) -> Extension? {
+  var mended_by = Map<Residue, List<Size>>()
+  for (position, error) in errors {
+    change = modular.subtract(pool.value(term, position) else continue, usual)
+    if change == 0 { continue }
+    weight = modular.negate(modular.multiply(error, modular.inverse(change)))
+    mended_by.get_or_insert(weight, []).push(position)
+  }
+
+  best = try mended_by.entry_list().max_by(entry => entry.value.size)
+  constant = relation.parts.first_where(part => part.term == :constant)?.weight else 0
+  var parts = relation.parts.filter(part => part.term != :constant)
+  parts.push(Weighted { term, weight: best.key })
+  parts.push(Weighted {
+    term: :constant,
+    weight: modular.subtract(constant, modular.multiply(best.key, usual)),
+  })
+
+  Extension { relation: Relation(parts), mended: best.value }
+}
+
+// The new term's weight comes from one mended row, which leaves the others to confirm it. If the
+// term has blanks in the old sample, other supporting rows take their place.
+fn sample_for(extension: Extension, fit: Fit, pool: Pool) -> List<Size> {
+  var kept = List<Size>()
+  for position, row in pool.rows {
+    if pool.residual(fit.relation, position) == 0
+        and pool.residual(extension.relation, position) == 0 {
+      kept.push(row)
+    }
+  }
+
+  kept.sort_by(row => not fit.sample.has(row))
+  kept.truncate(fit.sample.size)
+  kept.push(pool.rows[extension.mended[0]])
+  kept
+}

@@ -1,0 +1,49 @@
+import ./examples { formulas_in, noise, table_of }
+
+fn rare(row: Int, every_nth: Int, column: Int) -> Int {
+  if row % every_nth == column { noise(row, column) } else { 0 }
+}
+
+test "rare refunds are part of the formula, and only the real mistake breaks it" {
+  csv = table_of("gross,refund,write_off,net", 400, row => {
+    (gross, refund, write_off) = (noise(row, 0), rare(row, 50, 1), rare(row, 100, 2))
+    "{gross},{refund},{write_off},{gross - refund - write_off + Int(row == 77)}"
+  })
+
+  expect formulas_in(csv) == ["gross = refund + write_off + net except [77]"]
+}
+
+test "another way to leave off the rare term isn't listed either" {
+  csv = table_of("a,b,gross,refund,net", 400, row => {
+    (a, b, refund) = (noise(row, 3), noise(row, 4), rare(row, 50, 1))
+    "{a},{b},{a + b},{refund},{a + b - refund}"
+  })
+
+  expect formulas_in(csv) == ["gross = a + b", "net = gross - refund"]
+}
+
+test "a fee that's usually the same isn't mistaken for a constant" {
+  csv = table_of("net,fee,total", 400, row => {
+    fee = 5 + rare(row, 60, 1)
+    "{noise(row, 0)},{fee},{noise(row, 0) + fee}"
+  })
+
+  expect formulas_in(csv) == ["total = net + fee"]
+}
+
+test "the missing term can be a product" {
+  csv = table_of("price,rate,paid", 400, row => {
+    (price, percent) = (noise(row, 0), rare(row, 70, 1) % 50)
+    "{price},{percent}e-2,{price * (100 - percent)}e-2"
+  })
+
+  expect formulas_in(csv) == ["paid = price - price * rate"]
+}
+
+test "a column that stands out in one row doesn't excuse that row" {
+  csv = table_of("a,odd,b", 100, row => {
+    "{noise(row, 0)},{Int(row == 30)},{noise(row, 0) + 17 * Int(row == 30)}"
+  })
+
+  expect formulas_in(csv) == ["b = a except [30]"]
+}
