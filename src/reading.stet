@@ -1,10 +1,14 @@
 // Turns the bytes of a CSV file into a Sheet.
 import csv
 import printf
+import ./category { max_labels }
 import ./field
-import ./sheet { Column, Sheet }
+import ./sheet { Column, Labels, Sheet }
 
-pub data Options { has_decimal_comma: Bool = false }
+pub data Options {
+  has_decimal_comma: Bool = false,
+  categories: List<Text> = [],  // The columns that the user chose to split by, if any.
+}
 
 pub data Unreadable { message: Text }
 
@@ -49,21 +53,38 @@ fn parse(text: Str, options: Options) -> Sheet {
     for at, cell in cells { with_point(cell, options, plain => surveys[at].add(plain)) }
   })
 
-  var columns = List<Column>(), positions = List<Int>()
-  for at, survey in surveys {
-    if not survey.is_numeric() { continue }
-    columns.push(Column { name: names[at], places: survey.places })
-    positions.push(at)
+  // Both are keyed by the column's position in the file.
+  var columns = Map<Int, Column>(), labels = Map<Int, Labels>()
+  for at, name in names {
+    if surveys[at].is_numeric() {
+      columns[at] = Column { name, places: surveys[at].places }
+    } else if options.categories.is_empty() or options.categories.has(name) {
+      labels[at] = Labels { name }
+    }
   }
 
-  for edit column in columns { column.cells.reserve(lines.size) }
+  for _, edit column in columns { column.cells.reserve(lines.size) }
+  var row: Size = 0
   each_row(text, separator, (_, cells) => {
-    for index, at in positions {
-      with_point(cells[at], options, plain => add_cell(edit columns[index], plain))
+    for at, edit column in columns {
+      with_point(cells[at], options, plain => add_cell(edit column, plain))
     }
+
+    for at, edit column in labels { column.rows.get_or_insert(cells[at].trim(), []).push(row) }
+    if options.categories.is_empty() {
+      labels.retain((_, column) => column.rows.size <= max_labels)
+    }
+
+    row += 1
   })
 
-  Sheet { lines, columns }
+  Sheet { lines, columns: into_values(columns), labels: into_values(labels) }
+}
+
+fn into_values<T>(take map: Map<Int, T>) -> List<T> {
+  var values = List<T>()
+  for _, value in take map { values.push(value) }
+  values
 }
 
 // Visits each row below the header, with the line that it starts on.

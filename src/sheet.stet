@@ -1,4 +1,4 @@
-// The numeric columns of an export, held exactly.
+// The columns of an export, with its numbers held exactly.
 import big
 
 // A number is a whole count of its column's units. In a column with two places, 12.5 is 1250.
@@ -11,9 +11,13 @@ pub data Column {
   strays: List<Size> = [],  // The rows whose cells held text. They count as blanks.
 }
 
+// A column of text, with the rows that hold each value.
+pub data Labels { name: Text, rows: Map<Text, List<Size>> = Map() }
+
 pub data Sheet {
   lines: List<Size>,  // The line of the file on which each row starts.
   columns: List<Column>,
+  labels: List<Labels>,  // Only the text columns that can be categories are kept.
 }
 
 pub fn Cell.of(take units: big.Integer) -> Cell {

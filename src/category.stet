@@ -1,0 +1,64 @@
+// The columns that the rows can be split by.
+import ./equation
+import ./sheet { Cell, Labels, Sheet }
+
+// Unless the user names it, a column with more values than this isn't taken for a category.
+pub const max_labels = 50
+const max_codes = 10
+
+pub data Group {
+  label: Text,       // It's empty for the rows where the column is blank.
+  rows: List<Size>,  // In order.
+}
+
+pub data Category {
+  name: Text,
+  column: Size?,  // Set if it's one of the numeric columns.
+  groups: List<Group>,
+}
+
+pub data UnknownColumn { name: Text }
+
+pub fn Group.has(self, row: Size) -> Bool {
+  @rows.get(@rows.partition_point(each => each < row)) == row
+}
+
+// Returns the columns in `names`, or if that's empty, each one that has only a few values.
+pub fn categories(sheet: Sheet, names: [Text]) -> List<Category> {
+  var found = sheet.labels.map(labels => of_labels(labels))
+  for at, column in sheet.columns {
+    if names.is_empty() or names.has(column.name) {
+      found.push(
+        of_numbers(sheet, at, if names.is_empty() { max_codes } else { sheet.lines.size })
+          else continue
+      )
+    }
+  }
+
+  for name in names {
+    if not found.any(category => category.name == name) { fail UnknownColumn { name } }
+  }
+
+  found.retain(category => category.groups.size >= 2)
+  found
+}
+
+fn of_labels(labels: Labels) -> Category {
+  groups = labels.rows.map((label, rows) => Group { label, rows })
+  Category { name: labels.name, column: none, groups: groups.sorted_by(group => group.label) }
+}
+
+fn of_numbers(sheet: Sheet, column: Size, max_groups: Int) -> Category? {
+  var rows_by_cell = Map<Cell, List<Size>>()
+  for row, cell in sheet.columns[column].cells {
+    rows_by_cell.get_or_insert(cell, []).push(row)
+    if rows_by_cell.size > max_groups { return none }
+  }
+
+  var groups = rows_by_cell.map((_, rows) => {
+    Group { label: equation.recorded(sheet, column, rows[0])?.text() else "", rows }
+  })
+
+  groups.sort_by(group => group.label.to_float() else F64.infinity())
+  Category { name: sheet.columns[column].name, column, groups }
+}

@@ -1,0 +1,26 @@
+import ./examples { sheet_of, table_of }
+import ./reading
+
+fn described(found: [Category]) -> List<Text> {
+  found.map(category => "{category.name}: {category.groups.map(group => group.label).join("|")}")
+}
+
+fn shops() -> Text {
+  table_of("name,region,code,id,country", 60, row => {
+    "shop {row},{["NA", " EU", "EU", ""][row % 4]},{["10", "2", "2.0", ""][row % 4]},{row},FR"
+  })
+}
+
+test "a column with a few values is a category, whether they're words or numbers" {
+  found = categories(sheet_of(shops()), [])
+  expect described(found) == ["region: |EU|NA", "code: 2|10|"]
+  expect found[0].groups[1].rows.size == 30
+  expect found[0].groups[1].has(1) and not found[0].groups[1].has(3)
+}
+
+test "a named column is a category however many values it has, and no other is" {
+  names: List<Text> = ["name", "id"]
+  sheet = reading.read_sheet(copy shops().bytes, reading.Options { categories: names })
+  expect categories(sheet, names).map(category => category.groups.size) == [60, 60]
+  expect categories(sheet, ["nmae"]) fails UnknownColumn { name: "nmae" }
+}
