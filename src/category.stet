@@ -6,6 +6,9 @@ import ./sheet { Cell, Labels, Sheet }
 pub const max_labels = 50
 const max_codes = 10
 
+// No formula can be produced and confirmed in fewer rows.
+const min_group_rows = 6
+
 pub data Group {
   label: Text,       // It's empty for the rows where the column is blank.
   rows: List<Size>,  // In order.
@@ -39,7 +42,10 @@ pub fn categories(sheet: Sheet, names: [Text]) -> List<Category> {
     if not found.any(category => category.name == name) { fail UnknownColumn { name } }
   }
 
-  found.retain(category => category.groups.size >= 2)
+  found.retain(category => {
+    category.groups.size >= 2 and category.groups.any(group => group.rows.size >= min_group_rows)
+  })
+
   found
 }
 

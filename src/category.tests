@@ -20,7 +20,8 @@ test "a column with a few values is a category, whether they're words or numbers
 
 test "a named column is a category however many values it has, and no other is" {
   names: List<Text> = ["name", "id"]
-  sheet = reading.read_sheet(copy shops().bytes, reading.Options { categories: names })
+  csv = shops() + "shop 0,EU,2,0,FR\n".repeat(5)
+  sheet = reading.read_sheet(copy csv.bytes, reading.Options { categories: names })
   expect categories(sheet, names).map(category => category.groups.size) == [60, 60]
   expect categories(sheet, ["nmae"]) fails UnknownColumn { name: "nmae" }
 }

@@ -1,4 +1,5 @@
 // Chooses which formulas to list.
+import ./category { Category }
 import ./judge { Listed }
 import ./known { Known }
 import ./pool { Pool }
@@ -6,10 +7,19 @@ import ./repair
 import ./search { Proposal }
 import ./settings { Settings }
 import ./sheet { Sheet }
+import ./split
+import ./subgroup
 
-pub fn discover(sheet: Sheet, settings: Settings) -> List<Listed> {
+pub fn discover(sheet: Sheet, categories: [Category], settings: Settings) -> List<Listed> {
   pool = Pool(sheet, sheet.all_rows())
-  choose(sheet, search.propose(pool, settings), settings)
+  whole = choose(sheet, search.propose(pool, settings), settings)
+  subgroups = subgroup.search_all(sheet, categories, pool, whole, settings)
+  var listed = copy whole
+  for at, category in categories {
+    listed.append(split.choose(sheet, category, subgroups[at], whole, settings))
+  }
+
+  listed
 }
 
 // Lists the simplest formulas first, so that it's their consequences that are left out.

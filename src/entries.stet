@@ -1,4 +1,5 @@
 // Gives each listed formula a left side, and puts them in the order that they're reported.
+import printf
 import ./judge { Listed }
 import ./equation
 import ./sheet { Sheet }
@@ -21,13 +22,23 @@ pub fn arrange(sheet: Sheet, listed: [Listed]) -> List<Entry> {
     })
   }
 
-  entries.sorted_by(entry => entry.target)
+  entries.sorted_by(
+    entry => (
+      entry.target,
+      entry.listed.scope?.category else "",
+      entry.listed.scope?.groups else [],
+    )
+  )
 }
 
-// A formula with few possible targets chooses before the others can take them. Then it goes from
-// left to right, since later columns tend to be calculated from earlier ones.
-fn turn(listed: Listed) -> (Int, List<Size>) {
-  (equation.possible_targets(listed.relation.terms()).size, listed.relation.columns().reversed())
+// Formulas of the whole file choose their targets first, and among those, the ones with the least
+// choice. Then it goes from left to right, since later columns tend to come from earlier ones.
+fn turn(listed: Listed) -> (Bool, Int, List<Size>) {
+  (
+    listed.scope is not none,
+    equation.possible_targets(listed.relation.terms()).size,
+    listed.relation.columns().reversed(),
+  )
 }
 
 // Formulas that apply to different rows can have the same target.
@@ -37,5 +48,14 @@ fn overlaps(sheet: Sheet, first: Listed, second: Listed) -> Bool {
 }
 
 pub fn Entry.equation(self, sheet: Sheet) -> Text {
-  equation.text(sheet, @listed.finding.formula, @target)
+  text = equation.text(sheet, @listed.finding.formula, @target)
+  scope = @listed.scope else return text
+  labels = scope.labels.map(label => shown_label(label))
+  "{text} where {equation.quoted(scope.category)} is {labels.join(" or ")}"
+}
+
+fn shown_label(label: Str) -> Text {
+  if label.is_empty() { return "blank" }
+  safe = printf.replace_control_chars(label)
+  if safe == "blank" or safe.has(' ') { "\"{safe}\"" } else { safe }
 }

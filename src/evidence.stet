@@ -12,6 +12,9 @@ const extra_distinct_rows = 3
 // Where a term isn't at its usual value, a formula needs this much support for each break.
 const support_per_break = 3
 
+// How unlikely it has to be that a group fits a formula by luck.
+const max_chance: F64 = 1e-6
+
 pub fn is_convincing(
   sheet: Sheet,
   formula: Formula,
@@ -20,10 +23,32 @@ pub fn is_convincing(
   tolerance: Tolerance,
 ) -> Bool {
   terms = formula.terms()
-  tolerance.allows(tally.breaking.size, tally.tested())
-    and terms.all(term => holds_where_unusual(sheet, term, tally))
+  is_tolerable(sheet, formula, tally, tolerance)
     and has_distinct_rows(sheet, terms, tally.supporting)
     and is_settled_by(sheet, terms, tally.supporting, except: sample)
+}
+
+// Says whether the formula holds in the rows that were tallied, with few enough exceptions.
+pub fn is_tolerable(sheet: Sheet, formula: Formula, tally: Tally, tolerance: Tolerance) -> Bool {
+  not tally.supporting.is_empty()
+    and tolerance.allows(tally.breaking.size, tally.tested())
+    and formula.terms().all(term => holds_where_unusual(sheet, term, tally))
+}
+
+// Says whether a formula does too well in a group for that to be luck, given how it does in the
+// groups where it fails. With many small groups, some would pass even if the breaks fell at random.
+pub fn stands_out(group: Tally, support_elsewhere: Int, breaks_elsewhere: Int) -> Bool {
+  rate = F64(breaks_elsewhere) / F64(support_elsewhere + breaks_elsewhere + 1)
+  tested = F64(group.tested())
+  (breaks, support) = (F64(group.breaking.size), F64(group.supporting.size))
+  if breaks >= rate * tested { return false }
+
+  // This is Chernoff's bound on the chance of so few breaks.
+  log_ratio(breaks, rate * tested) + log_ratio(support, (1.0 - rate) * tested) > -max_chance.ln()
+}
+
+fn log_ratio(seen: F64, expected: F64) -> F64 {
+  if seen == 0.0 { 0.0 } else { seen * (seen / expected).ln() }
 }
 
 // Two columns that are nearly always zero are nearly always equal. What matters is whether they

@@ -1,6 +1,7 @@
 // Builds the sheets and formulas that tests use.
 import big
 import random
+import ./category { categories }
 import ./discover { discover }
 import ./entries
 import ./formula { Formula, Part, Term }
@@ -40,7 +41,7 @@ pub fn noise(row: Int, column: Int, most: Int = 999) -> Int {
 // Runs the whole search, and returns a line for each formula, with the rows that break it.
 pub fn formulas_in(csv: Str, settings: Settings = Settings {}) -> List<Text> {
   sheet = sheet_of(csv)
-  entries.arrange(sheet, discover(sheet, settings)).map(entry => {
+  entries.arrange(sheet, discover(sheet, categories(sheet, []), settings)).map(entry => {
     breaking = entry.listed.finding.breaking
     entry.equation(sheet) + if breaking.is_empty() { "" } else { " except {breaking}" }
   })

@@ -25,6 +25,17 @@ pub data Listed {
   relation: Relation,
   finding: Finding,
   examples: List<Size>,  // Some of the rows that support it.
+  scope: Scope? = none,  // It's none for a formula of the whole file.
+}
+
+// The groups that a formula is listed for, and how it does in the rest of the file.
+pub data Scope {
+  category: Text,
+  groups: List<Size>,
+  labels: List<Text>,  // For each of those groups.
+  rows: List<Size>,    // In order.
+  support_elsewhere: Int,
+  breaks_elsewhere: Int,
 }
 
 pub fn Fit.listed(self, sheet: Sheet, rows: [Size]) -> Listed? {

@@ -20,6 +20,12 @@ pub type Known {
 
 pub fn Known.new() -> Known { Known {} }
 
+pub fn Known.of(relations: [Relation]) -> Known {
+  var known = Known()
+  for relation in relations { known.add(relation) }
+  known
+}
+
 pub fn Known.implies(self, relation: Relation) -> Bool {
   @reduce(@substitute(polynomial_of(relation))).is_empty()
 }

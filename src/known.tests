@@ -6,14 +6,8 @@ const c = Term.column(2)
 const d = Term.column(3)
 const e = Term.column(4)
 
-fn knowing(relations: [Relation]) -> Known {
-  var known = Known()
-  for relation in relations { known.add(relation) }
-  known
-}
-
 test "a chain of sums implies the long sum, and nothing else" {
-  known = knowing([relation_of([(1, a), (1, b), (-1, c)]), relation_of([(1, c), (2, d), (-1, e)])])
+  known = Known.of([relation_of([(1, a), (1, b), (-1, c)]), relation_of([(1, c), (2, d), (-1, e)])])
   expect known.implies(relation_of([(3, a), (3, b), (6, d), (-3, e)]))
   expect not known.implies(relation_of([(1, a), (1, b), (1, d), (-1, e)]))
   expect not known.implies(relation_of([(1, a), (1, b), (-1, c), (1, :constant)]))
@@ -22,13 +16,13 @@ test "a chain of sums implies the long sum, and nothing else" {
 test "a linear relation applies inside a product, whichever is listed first" {
   var listed = [relation_of([(1, a), (1, b), (-1, c)]), relation_of([(1, :product(2, 3)), (-1, e)])]
   if each(false, true) { listed.reverse() }
-  known = knowing(listed)
+  known = Known.of(listed)
   expect known.implies(relation_of([(1, :product(0, 3)), (1, :product(1, 3)), (-1, e)]))
   expect not known.implies(relation_of([(1, :product(0, 3)), (-1, e)]))
 }
 
 test "two products can cancel" {
-  known = knowing([
+  known = Known.of([
     relation_of([(1, :product(0, 1)), (-1, c)]),
     relation_of([(1, :product(0, 1)), (1, d), (-1, e)]),
   ])

@@ -72,3 +72,30 @@ test "options set the tolerance, and how many rows are shown" with scenarios {
     expect run_command("in.csv {each("--tolerance 21", "--terms 0", "--effort 0")}").exit_code == 2
   })
 }
+
+test "a split is reported with its counts in the rest of the file" with scenarios {
+  csv = table_of("region,shop,net,tax", 40, row => {
+    (region, percent) = [("EU", 20), ("New York", 4)][row % 2]
+    "{region},s{row % 3},{noise(row, 0)},{noise(row, 0) * percent}e-2"
+  })
+
+  expected = """
+    Read 40 rows, with 2 numeric columns.
+    Tried splitting by: region, shop.
+
+    1. tax = 0.2 * net where region is EU
+       Supported by 20 rows (15 beyond its sample), broken by 0.
+       In the rest of the file, supported by 0 and broken by 20.
+
+    2. tax = 0.04 * net where region is "New York"
+       Supported by 20 rows (15 beyond its sample), broken by 0.
+       In the rest of the file, supported by 0 and broken by 20.
+
+    """
+  with_file(csv, () => {
+    expect run_command("in.csv") == CommandResult { stdout: expected }
+    expect run_command("in.csv --by shop").stdout.ends_with("No formulas were found.\n")
+    expect run_command("in.csv --by city")
+      == CommandResult { exit_code: 2, stderr: "formulas: in.csv: no column is named city\n" }
+  })
+}

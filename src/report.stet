@@ -1,12 +1,13 @@
 // Writes the report that the user reads.
+import ./category { Category }
 import ./judge { Listed }
 import ./entries { Entry, arrange }
 import ./equation
 import ./finding { Finding }
 import ./sheet { Sheet }
 
-pub fn write(sheet: Sheet, listed: [Listed], rows_to_show: Size) -> Text {
-  var paragraphs: List<List<Text>> = [summary(sheet)]
+pub fn write(sheet: Sheet, categories: [Category], listed: [Listed], rows_to_show: Size) -> Text {
+  var paragraphs: List<List<Text>> = [summary(sheet, categories)]
   entries = arrange(sheet, listed)
   for at, entry in entries {
     paragraphs.push(describe(sheet, entry, at + 1, rows_to_show))
@@ -16,7 +17,7 @@ pub fn write(sheet: Sheet, listed: [Listed], rows_to_show: Size) -> Text {
   paragraphs.map(lines => lines.join("\n")).join("\n\n") + "\n"
 }
 
-fn summary(sheet: Sheet) -> List<Text> {
+fn summary(sheet: Sheet, categories: [Category]) -> List<Text> {
   rows = sheet.lines.size.with_noun("row")
   var lines: List<Text> = ["Read {rows}, with {sheet.columns.size.with_noun("numeric column")}."]
   for column in sheet.columns {
@@ -31,6 +32,8 @@ fn summary(sheet: Sheet) -> List<Text> {
     lines.push("Left out for never changing: {constants.join(", ")}.")
   }
 
+  names = categories.map(category => category.name)
+  if not names.is_empty() { lines.push("Tried splitting by: {names.join(", ")}.") }
   lines
 }
 
@@ -44,6 +47,13 @@ fn describe(sheet: Sheet, entry: Entry, number: Int, rows_to_show: Size) -> List
   hidden = finding.breaking.size - rows_to_show
   if hidden > 0 {
     lines.push("     and {hidden.with_commas()} more, which --all lists")
+  }
+
+  if entry.listed.scope is some(scope) {
+    (support, breaks) = (scope.support_elsewhere, scope.breaks_elsewhere)
+    lines.push(
+      "   In the rest of the file, supported by {support.with_commas()} and broken by {breaks.with_commas()}."
+    )
   }
 
   lines

@@ -1,0 +1,96 @@
+// Chooses the formulas that hold in only some groups of one category.
+import ./category { Category }
+import ./evidence
+import ./judge { Fit, Listed, Scope }
+import ./known { Known }
+import ./repair
+import ./search { Proposal }
+import ./settings { Settings }
+import ./sheet { Sheet }
+import ./subgroup { Subgroup }
+
+type Split {
+  sheet: read Sheet,
+  category: read Category,
+  settings: Settings,
+  known: List<Known>,  // For each group.
+  listed: List<Listed> = [],
+}
+
+// `whole` has the formulas of the whole file.
+pub fn choose(
+  sheet: Sheet,
+  category: Category,
+  subgroups: [Subgroup],
+  whole: [Listed],
+  settings: Settings,
+) -> List<Listed> {
+  whole_known = Known.of(whole.map(listed => listed.relation))
+  known = List.filled_by(subgroups.size, at => {
+    // Two formulas can both fail in a group, while their difference holds there.
+    proposed = subgroups[at].proposals.map(proposal => proposal.relation)
+    Known.of(
+      subgroup.holding_in(sheet, category.groups[at], whole)
+        + subgroups[at].constants.map(constant => constant.relation)
+        + proposed.filter(relation => whole_known.implies(relation))
+    )
+  })
+
+  // Breaks play no part in the order, so that the groups all choose the same columns.
+  var queue = List<(Size, Proposal)>()
+  for origin, each in subgroups {
+    for proposal in each.proposals { queue.push((origin, proposal)) }
+  }
+
+  queue.sort_by(((_, proposal)) => (proposal.relation.complexity(), proposal.relation.columns()))
+  var split = Split { sheet, category, settings, known }
+  for (origin, proposal) in queue { split.consider(origin, proposal) }
+  split.listed
+}
+
+// `origin` is the group whose rows produced the proposal, and that has to confirm it.
+fn Split.consider(edit self, origin: Size, proposal: Proposal) {
+  if @known[origin].implies(proposal.relation) { return }
+  rows = @category.groups[origin].rows
+  first = judge.fit(@sheet, proposal, rows, @settings) else return
+  fit = repair.complete(@sheet, first, rows, @known[origin], @settings) else return
+  @list(fit)
+}
+
+// Lists a formula once, for all the groups in which it holds and is news.
+fn Split.list(edit self, fit: Fit) {
+  var groups = List<Size>(), rows = List<Size>(), support_elsewhere = 0, breaks_elsewhere = 0
+  var support_failing = 0, breaks_failing = 0
+  for at, group in @category.groups {
+    tally = fit.formula.tally(@sheet, group.rows)
+    holds = evidence.is_tolerable(@sheet, fit.formula, tally, @settings.tolerance)
+    if holds and not @known[at].implies(fit.relation) {
+      groups.push(at)
+      rows.extend(group.rows)
+      continue
+    }
+
+    support_elsewhere += tally.supporting.size
+    breaks_elsewhere += tally.breaking.size
+    if not holds {
+      support_failing += tally.supporting.size
+      breaks_failing += tally.breaking.size
+    }
+  }
+
+  if not evidence.stands_out(fit.tally, support_failing, breaks_failing) { return }
+  rows.sort()
+  listed = fit.listed(@sheet, rows) else return
+  for at in groups { @known[at].add(fit.relation) }
+  labels = groups.map(at => @category.groups[at].label)
+  scope = Scope {
+    category: @category.name,
+    groups,
+    labels,
+    rows,
+    support_elsewhere,
+    breaks_elsewhere,
+  }
+
+  @listed.push(Listed { ..listed, scope })
+}

@@ -1,0 +1,56 @@
+import ./examples { formulas_in, noise, table_of }
+
+// Each region has a tax rate, in percent.
+fn taxed(rows: Int, region_of: fn(Int) -> (Text, Int)) -> Text {
+  table_of("region,net,tax", rows, row => {
+    (region, percent) = region_of(row)
+    "{region},{noise(row, 0)},{noise(row, 0) * percent + Int(row == 13)}e-2"
+  })
+}
+
+test "each group gets its own formula, and groups that agree share one" {
+  csv = taxed(90, row => [("EU", 20), ("CA", 5), ("UK", 20)][row % 3])
+  expect formulas_in(csv) == [
+    "tax = 0.05 * net where region is CA except [13]",
+    "tax = 0.2 * net where region is EU or UK",
+  ]
+}
+
+test "a numeric code is a category too, and so is a blank" {
+  csv = taxed(90, row => [("1", 20), ("", 5)][row % 2])
+  expect formulas_in(csv)
+    == ["tax = 0.2 * net where region is 1", "tax = 0.05 * net where region is blank except [13]"]
+}
+
+test "a group that's too small to confirm a formula can share one, but gets none of its own" {
+  csv = taxed(60, row => if row < 2 {
+    ("MC", 20)
+  } else if row < 5 {
+    ("CH", 8)
+  } else {
+    [("EU", 20), ("CA", 5)][row % 2]
+  })
+
+  expect formulas_in(csv) == [
+    "tax = 0.05 * net where region is CA except [13]",
+    "tax = 0.2 * net where region is EU or MC",
+  ]
+}
+
+test "a formula of the whole file isn't repeated for its groups" {
+  csv = table_of("region,rate,net,tax", 90, row => {
+    rate = [20, 5, 8][row % 3]
+    "r{rate},{rate}e-2,{noise(row, 0)},{noise(row, 0) * rate}e-2"
+  })
+
+  expect formulas_in(csv) == ["tax = rate * net"]
+}
+
+test "a formula that holds here and there by chance isn't pinned on a group" {
+  one_in = each(2, 8)
+  csv = table_of("shop,a,b", 450, row => {
+    "s{row % 50},{noise(row, 0)},{noise(row, if noise(row, 2, one_in) == 1 { 1 } else { 0 })}"
+  })
+
+  expect formulas_in(csv).is_empty()
+}
