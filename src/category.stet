@@ -22,10 +22,6 @@ pub data Category {
 
 pub data UnknownColumn { name: Text }
 
-pub fn Group.has(self, row: Size) -> Bool {
-  @rows.get(@rows.partition_point(each => each < row)) == row
-}
-
 // Returns the columns in `names`, or if that's empty, each one that has only a few values.
 pub fn categories(sheet: Sheet, names: [Text]) -> List<Category> {
   var found = sheet.labels.map(labels => of_labels(labels))

@@ -14,8 +14,8 @@ fn shops() -> Text {
 test "a column with a few values is a category, whether they're words or numbers" {
   found = categories(sheet_of(shops()), [])
   expect described(found) == ["region: |EU|NA", "code: 2|10|"]
-  expect found[0].groups[1].rows.size == 30
-  expect found[0].groups[1].has(1) and not found[0].groups[1].has(3)
+  expect found[0].groups[1].rows
+    == List.filled_by(60, row => Size(row)).filter(row => row % 4 is 1 | 2)
 }
 
 test "a named column is a category however many values it has, and no other is" {

@@ -112,3 +112,12 @@ test "a flag isn't reported as its own square, nor an amount as itself times its
   csv = table_of("flag,amount", 60, row => "{row % 2},{row % 2 * noise(row, 0)}")
   expect formulas_in(csv).is_empty()
 }
+
+test "a product with a column of two values isn't listed again, turned around" {
+  csv = table_of("rate,net,tax,total", 100, row => {
+    (net, percent) = (noise(row, 0), if row == 50 { 8 } else { [20, 5][row % 2] })
+    "{percent}e-2,{net},{net * percent}e-2,{net * (100 + percent)}e-2"
+  })
+
+  expect formulas_in(csv) == ["tax = rate * net", "total = net + tax"]
+}

@@ -31,11 +31,16 @@ pub data Listed {
 // The groups that a formula is listed for, and how it does in the rest of the file.
 pub data Scope {
   category: Text,
+  column: Size?,  // Set if the category is one of the numeric columns.
   groups: List<Size>,
   labels: List<Text>,  // For each of those groups.
   rows: List<Size>,    // In order.
   support_elsewhere: Int,
   breaks_elsewhere: Int,
+}
+
+pub fn Scope.has(self, row: Size) -> Bool {
+  @rows.get(@rows.partition_point(each => each < row)) == row
 }
 
 pub fn Fit.listed(self, sheet: Sheet, rows: [Size]) -> Listed? {

@@ -2,7 +2,7 @@
 // true and never outgrow a word. A false equation can look true too, about once in 2^61 tries, so
 // nothing is reported until it has been solved and counted with exact numbers.
 import big { Integer }
-import ./sheet { Cell }
+import ./sheet { Cell, Column }
 
 pub const prime: u64 = (1 << 61) - 1
 
@@ -91,6 +91,8 @@ pub fn of_cell(cell: Cell) -> Residue? {
     :large(units) => of_integer(units.value)
   }
 }
+
+pub fn unit_of(column: Column) -> Residue { inverse(power(10, u64(column.places))) }
 
 fn of_integer(number: Integer) -> Residue {
   var residue: Residue = 0

@@ -51,7 +51,7 @@ fn missing_rows(column: Column, scope: [Size], drawn: [Size]) -> List<Size> {
 }
 
 fn values_of(column: Column, rows: [Size]) -> Values {
-  unit = modular.inverse(modular.power(10, u64(column.places)))
+  unit = modular.unit_of(column)
   var residues = List.filled(rows.size, Residue(0)), filled = BitSet()
   for position, row in rows {
     residues[position] = modular.multiply(modular.of_cell(column.cells[row]) else continue, unit)

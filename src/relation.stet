@@ -20,6 +20,14 @@ pub fn Relation.new(parts: [Weighted]) -> Relation {
   }
 }
 
+// Says that a column has this value.
+pub fn Relation.fixing(column: Size, value: Residue) -> Relation {
+  Relation([
+    Weighted { term: :column(column), weight: 1 },
+    Weighted { term: :constant, weight: modular.negate(value) },
+  ])
+}
+
 pub fn Relation.terms(self) -> List<Term> { @parts.map(part => part.term) }
 
 // Returns each column that it mentions once, in order.

@@ -3,6 +3,8 @@ import ./category { Category }
 import ./evidence
 import ./judge { Fit, Listed, Scope }
 import ./known { Known }
+import ./redundancy
+import ./relation { Relation }
 import ./repair
 import ./search { Proposal }
 import ./settings { Settings }
@@ -12,17 +14,19 @@ import ./subgroup { Subgroup }
 type Split {
   sheet: read Sheet,
   category: read Category,
+  earlier: [Listed],
   settings: Settings,
   known: List<Known>,  // For each group.
   listed: List<Listed> = [],
 }
 
-// `whole` has the formulas of the whole file.
+// `whole` has the formulas of the whole file, and `earlier` those of the other categories so far.
 pub fn choose(
   sheet: Sheet,
   category: Category,
   subgroups: [Subgroup],
   whole: [Listed],
+  earlier: [Listed],
   settings: Settings,
 ) -> List<Listed> {
   whole_known = Known.of(whole.map(listed => listed.relation))
@@ -43,7 +47,7 @@ pub fn choose(
   }
 
   queue.sort_by(((_, proposal)) => (proposal.relation.complexity(), proposal.relation.columns()))
-  var split = Split { sheet, category, settings, known }
+  var split = Split { sheet, category, earlier, settings, known }
   for (origin, proposal) in queue { split.consider(origin, proposal) }
   split.listed
 }
@@ -54,7 +58,15 @@ fn Split.consider(edit self, origin: Size, proposal: Proposal) {
   rows = @category.groups[origin].rows
   first = judge.fit(@sheet, proposal, rows, @settings) else return
   fit = repair.complete(@sheet, first, rows, @known[origin], @settings) else return
-  @list(fit)
+  if @is_news(origin, fit.relation, fit.tally.supporting) {
+    @list(fit)
+  } else {
+    @known[origin].add(fit.relation)
+  }
+}
+
+fn Split.is_news(self, group: Size, relation: Relation, supporting: [Size]) -> Bool {
+  not redundancy.follows(@sheet, @known[group], @earlier, relation, supporting)
 }
 
 // Lists a formula once, for all the groups in which it holds and is news.
@@ -64,7 +76,7 @@ fn Split.list(edit self, fit: Fit) {
   for at, group in @category.groups {
     tally = fit.formula.tally(@sheet, group.rows)
     holds = evidence.is_tolerable(@sheet, fit.formula, tally, @settings.tolerance)
-    if holds and not @known[at].implies(fit.relation) {
+    if holds and @is_news(at, fit.relation, tally.supporting) {
       groups.push(at)
       rows.extend(group.rows)
       continue
@@ -85,6 +97,7 @@ fn Split.list(edit self, fit: Fit) {
   labels = groups.map(at => @category.groups[at].label)
   scope = Scope {
     category: @category.name,
+    column: @category.column,
     groups,
     labels,
     rows,

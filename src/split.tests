@@ -54,3 +54,38 @@ test "a formula that holds here and there by chance isn't pinned on a group" {
 
   expect formulas_in(csv).is_empty()
 }
+
+test "a region's formula isn't repeated for its cities" {
+  csv = table_of("city,region,net,tax", 120, row => {
+    "c{row % 6},{["north", "south"][row % 2]},{noise(row, 0)},{noise(row, 0) * [20, 5][row % 2]}e-2"
+  })
+
+  expect formulas_in(csv)
+    == ["tax = 0.2 * net where region is north", "tax = 0.05 * net where region is south"]
+}
+
+test "two categories can each explain a column of their own" {
+  csv = table_of("region,plan,net,tax,fee", 120, row => {
+    (net, region, plan) = (noise(row, 0), row % 2, row / 2 % 2)
+    "r{region},p{plan},{net},{net * [20, 5][region]}e-2,{net * [3, 1][plan]}e-2"
+  })
+
+  expect formulas_in(csv) == [
+    "tax = 0.2 * net where region is r0",
+    "tax = 0.05 * net where region is r1",
+    "fee = 0.03 * net where plan is p0",
+    "fee = 0.01 * net where plan is p1",
+  ]
+}
+
+test "a product of three columns is split by just one of them" {
+  csv = table_of("price,quantity,days,total", 200, row => {
+    (price, quantity, days) = (noise(row, 0), 1 + noise(row, 1, 6), [7, 30][row % 2])
+    "{price},{quantity},{days},{price * quantity * days}"
+  })
+
+  expect formulas_in(csv) == [
+    "total = 7 * price * quantity where days is 7",
+    "total = 30 * price * quantity where days is 30",
+  ]
+}

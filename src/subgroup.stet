@@ -5,9 +5,8 @@ import ./evidence { spread }
 import ./finding { min_confirming }
 import ./judge { Listed }
 import ./known { Known }
-import ./modular
 import ./pool { Pool }
-import ./relation { Relation, Weighted }
+import ./relation { Relation }
 import ./search { Proposal }
 import ./settings { Settings }
 import ./sheet { Sheet }
@@ -73,11 +72,7 @@ fn constants_in(pool: Pool, settings: Settings) -> List<Proposal> {
 
     position = values.filled.iter().first_where(at => not values.unusual.has(at))
       else panic("most positions hold the usual value")
-    relation = Relation([
-      Weighted { term: :column(column), weight: 1 },
-      Weighted { term: :constant, weight: modular.negate(values.residues[position]) },
-    ])
-
+    relation = Relation.fixing(column, values.residues[position])
     break_rate = F64(unusual) / F64(filled)
     constants.push(Proposal { relation, sample: [pool.rows[position]], break_rate })
   }
