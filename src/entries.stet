@@ -47,6 +47,10 @@ fn overlaps(sheet: Sheet, first: Listed, second: Listed) -> Bool {
   tally.supporting.size > tally.breaking.size
 }
 
+pub fn Entry.accounts_for(self, sheet: Sheet, row: Size) -> Bool {
+  (@listed.scope?.has(row) else true) and @listed.finding.formula.verdict(sheet, row) == :supports
+}
+
 pub fn Entry.equation(self, sheet: Sheet) -> Text {
   text = equation.text(sheet, @listed.finding.formula, @target)
   scope = @listed.scope else return text

@@ -23,17 +23,22 @@ pub fn is_convincing(
   tolerance: Tolerance,
 ) -> Bool {
   terms = formula.terms()
-  is_tolerable(sheet, formula, tally, tolerance)
-    and has_distinct_rows(sheet, terms, tally.supporting)
+  if not is_tolerable(sheet, formula, tally, tolerance) { return false }
+  if is_constant(terms) { return true }
+  has_distinct_rows(sheet, terms, tally.supporting)
     and is_settled_by(sheet, terms, tally.supporting, except: sample)
 }
 
 // Says whether the formula holds in the rows that were tallied, with few enough exceptions.
 pub fn is_tolerable(sheet: Sheet, formula: Formula, tally: Tally, tolerance: Tolerance) -> Bool {
+  terms = formula.terms()
   not tally.supporting.is_empty()
     and tolerance.allows(tally.breaking.size, tally.tested())
-    and formula.terms().all(term => holds_where_unusual(sheet, term, tally))
+    and (is_constant(terms) or terms.all(term => holds_where_unusual(sheet, term, tally)))
 }
+
+// A formula such as `tax = 0` is about sameness, so it isn't asked for variety.
+fn is_constant(terms: [Term]) -> Bool { terms.sum(term => term.columns().size) == 1 }
 
 // Says whether a formula does too well in a group for that to be luck, given how it does in the
 // groups where it fails. With many small groups, some would pass even if the breaks fell at random.

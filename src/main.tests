@@ -99,3 +99,30 @@ test "a split is reported with its counts in the rest of the file" with scenario
       == CommandResult { exit_code: 2, stderr: "formulas: in.csv: no column is named city\n" }
   })
 }
+
+test "breaks that a small group's formula accounts for come after the others" with scenarios {
+  csv = table_of("region,net,tax", 300, row => {
+    (region, percent) = if row < 10 { ("CH", 8) } else { ("EU", 20) }
+    "{region},{100 * (row + 1)},{(row + 1) * percent + Int(row == 200)}"
+  })
+
+  expected = """
+    Read 300 rows, with 2 numeric columns.
+    Tried splitting by: region.
+
+    1. tax = 0.2 * net
+       Supported by 289 rows (284 beyond its sample), broken by 11.
+       Another formula accounts for 10 of the breaks.
+         line 202: tax is 4021, but the formula gives 4020
+         line 2: tax is 8, but the formula gives 20 (see 2)
+         and 9 more, which --all lists
+
+    2. tax = 0.08 * net where region is CH
+       Supported by 10 rows (5 beyond its sample), broken by 0.
+       In the rest of the file, supported by 0 and broken by 290.
+
+    """
+  with_file(csv, () => {
+    expect run_command("in.csv --show 2") == CommandResult { stdout: expected }
+  })
+}

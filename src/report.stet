@@ -9,10 +9,7 @@ import ./sheet { Sheet }
 pub fn write(sheet: Sheet, categories: [Category], listed: [Listed], rows_to_show: Size) -> Text {
   var paragraphs: List<List<Text>> = [summary(sheet, categories)]
   entries = arrange(sheet, listed)
-  for at, entry in entries {
-    paragraphs.push(describe(sheet, entry, at + 1, rows_to_show))
-  }
-
+  for at in 0..entries.size { paragraphs.push(describe(sheet, entries, at, rows_to_show)) }
   if entries.is_empty() { paragraphs.push(["No formulas were found."]) }
   paragraphs.map(lines => lines.join("\n")).join("\n\n") + "\n"
 }
@@ -37,23 +34,36 @@ fn summary(sheet: Sheet, categories: [Category]) -> List<Text> {
   lines
 }
 
-fn describe(sheet: Sheet, entry: Entry, number: Int, rows_to_show: Size) -> List<Text> {
+fn describe(sheet: Sheet, entries: [Entry], at: Int, rows_to_show: Size) -> List<Text> {
+  entry = entries[at]
   finding = entry.listed.finding
-  var lines: List<Text> = ["{number}. {entry.equation(sheet)}", "   {counts(finding)}"]
-  for row in finding.breaking.first_items(rows_to_show) {
-    lines.push("     {breaking_row(sheet, entry, row)}")
+  var lines: List<Text> = ["{at + 1}. {entry.equation(sheet)}", "   {counts(finding)}"]
+  if entry.listed.scope is some(scope) {
+    support = scope.support_elsewhere.with_commas()
+    breaks = scope.breaks_elsewhere.with_commas()
+    lines.push("   In the rest of the file, supported by {support} and broken by {breaks}.")
   }
 
-  hidden = finding.breaking.size - rows_to_show
+  // The rows that no other formula accounts for are the ones to look at, so they come first.
+  rivals = List
+    .filled_by(entries.size, other => other)
+    .filter(other => entries[other].target == entry.target)
+  breaks = finding.breaking
+    .map(row => (row, rivals.first_where(other => entries[other].accounts_for(sheet, row))))
+    .sorted_by(((_, rival)) => rival is not none)
+  accounted = breaks.count(((_, rival)) => rival is not none)
+  if accounted > 0 {
+    lines.push("   Another formula accounts for {accounted.with_commas()} of the breaks.")
+  }
+
+  for (row, rival) in breaks.first_items(rows_to_show) {
+    note = if rival is some(other) { " (see {other + 1})" } else { "" }
+    lines.push("     {breaking_row(sheet, entry, row)}{note}")
+  }
+
+  hidden = breaks.size - rows_to_show
   if hidden > 0 {
     lines.push("     and {hidden.with_commas()} more, which --all lists")
-  }
-
-  if entry.listed.scope is some(scope) {
-    (support, breaks) = (scope.support_elsewhere, scope.breaks_elsewhere)
-    lines.push(
-      "   In the rest of the file, supported by {support.with_commas()} and broken by {breaks.with_commas()}."
-    )
   }
 
   lines

@@ -1,5 +1,6 @@
 // Chooses the formulas that hold in only some groups of one category.
 import ./category { Category }
+import ./equation
 import ./evidence
 import ./judge { Fit, Listed, Scope }
 import ./known { Known }
@@ -49,7 +50,38 @@ pub fn choose(
   queue.sort_by(((_, proposal)) => (proposal.relation.complexity(), proposal.relation.columns()))
   var split = Split { sheet, category, earlier, settings, known }
   for (origin, proposal) in queue { split.consider(origin, proposal) }
+  split.add_constants(subgroups, whole)
   split.listed
+}
+
+// Where a formula fails because its column is fixed, as with `tax = 0` for exempt sales, that
+// constant is the group's formula. Other constants are only lookups, and aren't listed.
+fn Split.add_constants(edit self, subgroups: [Subgroup], whole: [Listed]) {
+  formulas = whole + @listed
+
+  // Until now, the constants have counted as known.
+  @known = List.filled_by(subgroups.size, at => {
+    own = @listed.filter_map(each => if each.scope?.groups.has(at) else false {
+      each.relation
+    } else {
+      none
+    })
+
+    Known.of(subgroup.holding_in(@sheet, @category.groups[at], whole) + own)
+  })
+
+  for origin, group in @category.groups {
+    for constant in subgroups[origin].constants {
+      column = constant.relation.columns()[0]
+      replaces_a_formula = formulas.any(each => {
+        equation.possible_targets(each.relation.terms()).has(column)
+          and subgroup.fails_in(@sheet, group, each)
+      })
+
+      if column == @category.column or not replaces_a_formula { continue }
+      @offer(origin, judge.fit(@sheet, constant, group.rows, @settings) else continue)
+    }
+  }
 }
 
 // `origin` is the group whose rows produced the proposal, and that has to confirm it.
@@ -57,7 +89,10 @@ fn Split.consider(edit self, origin: Size, proposal: Proposal) {
   if @known[origin].implies(proposal.relation) { return }
   rows = @category.groups[origin].rows
   first = judge.fit(@sheet, proposal, rows, @settings) else return
-  fit = repair.complete(@sheet, first, rows, @known[origin], @settings) else return
+  @offer(origin, repair.complete(@sheet, first, rows, @known[origin], @settings) else return)
+}
+
+fn Split.offer(edit self, origin: Size, fit: Fit) {
   if @is_news(origin, fit.relation, fit.tally.supporting) {
     @list(fit)
   } else {

@@ -89,3 +89,14 @@ test "a product of three columns is split by just one of them" {
     "total = 30 * price * quantity where days is 30",
   ]
 }
+
+test "a group where the column is fixed gets that as its formula" {
+  csv = taxed(120, row => [("EU", 20), ("US", 0), ("HK", 0)][row % 3])
+  expect formulas_in(csv)
+    == ["tax = 0.2 * net where region is EU", "tax = 0 where region is HK or US except [13]"]
+}
+
+test "a column that's only looked up by its category isn't a formula" {
+  csv = table_of("region,fee,net", 90, row => "r{row % 3},{row % 3 * 5},{noise(row, 0)}")
+  expect formulas_in(csv).is_empty()
+}

@@ -55,11 +55,12 @@ fn share_of_search(category: Category, categories: [Category]) -> F64 {
 
 // A formula of the whole file can still fail throughout a small group.
 pub fn holding_in(sheet: Sheet, group: Group, whole: [Listed]) -> List<Relation> {
-  rows = spread(group.rows, 64)
-  whole.filter_map(listed => {
-    tally = listed.finding.formula.tally(sheet, rows)
-    if tally.breaking.size <= tally.supporting.size { listed.relation } else { none }
-  })
+  whole.filter_map(listed => if fails_in(sheet, group, listed) { none } else { listed.relation })
+}
+
+pub fn fails_in(sheet: Sheet, group: Group, listed: Listed) -> Bool {
+  tally = listed.finding.formula.tally(sheet, spread(group.rows, 64))
+  tally.breaking.size > tally.supporting.size
 }
 
 fn constants_in(pool: Pool, settings: Settings) -> List<Proposal> {
