@@ -1,11 +1,10 @@
 // Chooses which formulas to list.
 import parallel
 import ./category { Category }
+import ./examine { examine }
 import ./judge { Listed }
 import ./known { Known }
 import ./pool { Pool }
-import ./redundancy
-import ./repair
 import ./search { Proposal }
 import ./settings { Settings }
 import ./sheet { Sheet }
@@ -28,13 +27,8 @@ fn choose(sheet: Sheet, proposals: [Proposal], settings: Settings, edit listed: 
   rows = sheet.all_rows()
   var known = Known.of(listed.map(each => each.relation))
   for proposal in proposals.sorted_by(each => each.preference()) {
-    if known.implies(proposal.relation) { continue }
-    first = judge.fit(sheet, proposal, rows, settings) else continue
-    fit = repair.complete(sheet, first, rows, known, settings) else continue
-    if not redundancy.follows(sheet, known, [], fit.relation, fit.tally.supporting) {
-      listed.push(fit.listed(sheet, rows) else continue)
-    }
-
+    fit = examine(sheet, proposal, rows, known, settings) else continue
+    listed.push(fit.listed(sheet, rows) else continue)
     known.add(fit.relation)
   }
 }

@@ -121,3 +121,13 @@ test "a product with a column of two values isn't listed again, turned around" {
 
   expect formulas_in(csv) == ["tax = rate * net", "total = net + tax"]
 }
+
+test "a near-equality times a flag isn't passed off as a formula" {
+  csv = table_of("net,tax,total,refund,paid,flag", 400, row => {
+    (net, tax) = (noise(row, 0), noise(row, 1))
+    refund = if row % 25 == 0 { noise(row, 2) } else { 0 }
+    "{net},{tax},{net + tax},{refund},{net + tax - refund},{Int(row % 7 > 0)}"
+  })
+
+  expect formulas_in(csv) == ["total = net + tax", "paid = total - refund"]
+}

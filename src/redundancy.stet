@@ -1,19 +1,33 @@
-// Finds the consequences that `Known` can't see by itself, by going through the rows case by case.
-//
-// A formula of a region needn't be repeated for each of its cities. And where `rate` has only two
-// values, `tax = rate * net` can be turned around into `net = 25 * tax - 100 * rate * tax`, which
-// is no news, though it takes a value for `rate` to show that.
+// Finds the consequences that `Known` can't see by itself, because they take a column's value.
 import ./evidence { spread }
 import ./judge { Listed }
 import ./known { Known }
 import ./modular
 import ./relation { Relation }
-import ./sheet { Sheet }
+import ./search { Proposal }
+import ./sheet { Cell, Sheet }
 
 const examples_to_try = 40
 
+// Says whether a proposal follows from what's known as soon as one of its factors has some value.
+// All that it adds is then "either that column has this value, or a linear relation holds", which
+// gives no column a formula. Where `rate` is only ever 0.05 or 0.2, `tax = rate * net` can be
+// turned around into `net = 25 * tax - 100 * rate * tax`, which is of this kind.
+pub fn is_disguised(sheet: Sheet, known: Known, proposal: Proposal) -> Bool {
+  var tried = Set<(Size, Cell)>()
+  for row in proposal.sample {
+    for column in proposal.relation.factors() {
+      is_new = tried.add((column, sheet.cell(column, row)))
+      if is_new and follows_with(sheet, known, proposal.relation, column, row) { return true }
+    }
+  }
+
+  false
+}
+
 // Says whether `relation` follows in nearly all the rows that support it. `splits` has formulas
-// that were listed for other categories, each of which only counts in its own rows.
+// that were listed for other categories, each of which only counts in its own rows. So a formula of
+// a region isn't repeated for each of its cities.
 pub fn follows(
   sheet: Sheet,
   known: Known,
@@ -47,12 +61,14 @@ fn follows_in_row(
     if scope.column is some(column) { pin(edit known, sheet, column, row) }
   }
 
-  factors = relation.terms().filter(term => term is :product(_, _)).flat_map(term => term.columns())
-  known.implies(relation) or factors.any(column => {
-    var pinned = copy known
-    pin(edit pinned, sheet, column, row)
-    pinned.implies(relation)
-  })
+  known.implies(relation)
+    or relation.factors().any(column => follows_with(sheet, known, relation, column, row))
+}
+
+fn follows_with(sheet: Sheet, known: Known, relation: Relation, column: Size, row: Size) -> Bool {
+  var pinned = copy known
+  pin(edit pinned, sheet, column, row)
+  pinned.implies(relation)
 }
 
 // Adds that the column has the value that it has in this row, unless that's blank.

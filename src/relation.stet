@@ -37,6 +37,11 @@ pub fn Relation.columns(self) -> List<Size> {
   columns
 }
 
+// Returns the columns that are in its products.
+pub fn Relation.factors(self) -> List<Size> {
+  @terms().filter(term => term is :product(_, _)).flat_map(term => term.columns())
+}
+
 // Scores how much there is to read. Each different coefficient counts for a little more than a
 // term, so that a plain sum is simpler than a scaled one.
 pub fn Relation.complexity(self) -> Int {

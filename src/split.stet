@@ -2,11 +2,11 @@
 import ./category { Category }
 import ./equation
 import ./evidence
+import ./examine { examine }
 import ./judge { Fit, Listed, Scope }
 import ./known { Known }
 import ./redundancy
 import ./relation { Relation }
-import ./repair
 import ./search { Proposal }
 import ./settings { Settings }
 import ./sheet { Sheet }
@@ -86,10 +86,8 @@ fn Split.add_constants(edit self, subgroups: [Subgroup], whole: [Listed]) {
 
 // `origin` is the group whose rows produced the proposal, and that has to confirm it.
 fn Split.consider(edit self, origin: Size, proposal: Proposal) {
-  if @known[origin].implies(proposal.relation) { return }
   rows = @category.groups[origin].rows
-  first = judge.fit(@sheet, proposal, rows, @settings) else return
-  @offer(origin, repair.complete(@sheet, first, rows, @known[origin], @settings) else return)
+  @offer(origin, examine(@sheet, proposal, rows, @known[origin], @settings) else return)
 }
 
 fn Split.offer(edit self, origin: Size, fit: Fit) {
