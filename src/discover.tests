@@ -131,3 +131,26 @@ test "a near-equality times a flag isn't passed off as a formula" {
 
   expect formulas_in(csv) == ["total = net + tax", "paid = total - refund"]
 }
+
+test "a few rows of many flags have no formulas, though some always fit" {
+  header = List.filled_by(24, column => "f{column}").join(",")
+  expect formulas_in(table_of(header, 18, row => noise_line(row, 24, 2))).is_empty()
+}
+
+test "with enough rows, a formula among flags is found" {
+  csv = table_of("a,b,both", 60, row => {
+    (a, b) = (noise(row, 0, 2) - 1, noise(row, 1, 2) - 1)
+    "{a},{b},{a * b}"
+  })
+
+  expect formulas_in(csv) == ["both = a * b"]
+}
+
+test "columns further left get their formulas first" {
+  csv = table_of("a,b,c,total,refund,paid", 40, row => {
+    (a, b, c, refund) = (noise(row, 0), noise(row, 1), noise(row, 2), noise(row, 3))
+    "{a},{b},{c},{a + b + c},{refund},{a + b + c - refund}"
+  })
+
+  expect formulas_in(csv) == ["total = a + b + c", "paid = total - refund"]
+}

@@ -8,42 +8,37 @@ pub data Entry { listed: Listed, target: Size }
 
 pub fn arrange(sheet: Sheet, listed: [Listed]) -> List<Entry> {
   var entries = List<Entry>()
-
   for each in listed.sorted_by(one => turn(one)) {
-    taken = entries.filter_map(entry => if overlaps(sheet, entry.listed, each) {
-      entry.target
-    } else {
-      none
-    })
+    var taken = List<Size>()
+    for entry in entries {
+      if entry.overlaps(sheet, each) { taken.push(entry.target) }
+    }
 
-    entries.push(Entry {
-      listed: each,
-      target: equation.choose_target(sheet, each.finding.formula, taken),
-    })
+    target = equation.choose_target(sheet, each.finding.formula, taken)
+    entries.push(Entry { listed: each, target })
   }
 
-  entries.sorted_by(
-    entry => (
-      entry.target,
-      entry.listed.scope?.category else "",
-      entry.listed.scope?.groups else [],
-    )
-  )
+  entries.sorted_by(entry => entry.place())
 }
 
-// Formulas of the whole file choose their targets first, and among those, the ones with the least
+fn Entry.place(self) -> (Size, Text, List<Size>) {
+  (@target, @listed.scope?.category else "", @listed.scope?.groups else [])
+}
+
+// Formulas of the whole file choose their targets first, and among those, the ones with no
 // choice. Then it goes from left to right, since later columns tend to come from earlier ones.
-fn turn(listed: Listed) -> (Bool, Int, List<Size>) {
+fn turn(listed: Listed) -> (Bool, Bool, List<Size>) {
   (
     listed.scope is not none,
-    equation.possible_targets(listed.relation.terms()).size,
+    equation.possible_targets(listed.relation.terms()).size > 1,
     listed.relation.columns().reversed(),
   )
 }
 
 // Formulas that apply to different rows can have the same target.
-fn overlaps(sheet: Sheet, first: Listed, second: Listed) -> Bool {
-  tally = first.finding.formula.tally(sheet, second.examples)
+fn Entry.overlaps(self, sheet: Sheet, other: Listed) -> Bool {
+  rows = other.examples.filter(row => @listed.scope?.has(row) else true)
+  tally = @listed.finding.formula.tally(sheet, rows)
   tally.supporting.size > tally.breaking.size
 }
 

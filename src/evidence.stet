@@ -1,5 +1,6 @@
 // Decides whether the rows that support a formula really say something. Any few rows fit some
 // formula, and so do any number of repeated rows, or rows of zeros.
+import ./equation
 import ./formula { Formula, Tally, Term }
 import ./modular { Residue }
 import ./pool { majority }
@@ -12,8 +13,9 @@ const extra_distinct_rows = 3
 // Where a term isn't at its usual value, a formula needs this much support for each break.
 const support_per_break = 3
 
-// How unlikely it has to be that a group fits a formula by luck.
-const max_chance: F64 = 1e-6
+// How unlikely it has to be that any formula of its length fits by luck, and that a group does.
+const max_formula_chance: F64 = 1e-3
+const max_group_chance: F64 = 1e-6
 
 pub fn is_convincing(
   sheet: Sheet,
@@ -27,6 +29,7 @@ pub fn is_convincing(
   if is_constant(terms) { return true }
   has_distinct_rows(sheet, terms, tally.supporting)
     and is_settled_by(sheet, terms, tally.supporting, except: sample)
+    and beats_chance(sheet, terms, tally)
 }
 
 // Says whether the formula holds in the rows that were tallied, with few enough exceptions.
@@ -49,7 +52,8 @@ pub fn stands_out(group: Tally, support_elsewhere: Int, breaks_elsewhere: Int) -
   if breaks >= rate * tested { return false }
 
   // This is Chernoff's bound on the chance of so few breaks.
-  log_ratio(breaks, rate * tested) + log_ratio(support, (1.0 - rate) * tested) > -max_chance.ln()
+  log_ratio(breaks, rate * tested) + log_ratio(support, (1.0 - rate) * tested)
+    > -max_group_chance.ln()
 }
 
 fn log_ratio(seen: F64, expected: F64) -> F64 {
@@ -70,10 +74,32 @@ fn holds_where_unusual(sheet: Sheet, term: Term, tally: Tally) -> Bool {
   needed == 0
 }
 
+// With enough columns to choose from, some formula fits a column of flags for dozens of rows. So
+// the chance of guessing a target's values has to be small, even for as many guesses as there are
+// formulas of this length. Everything here is a logarithm.
+fn beats_chance(sheet: Sheet, terms: [Term], tally: Tally) -> Bool {
+  (breaks, tested) = (F64(tally.breaking.size), F64(tally.tested()))
+  choices_of_columns = F64(terms.sum(term => term.columns().size)) * F64(sheet.columns.size).ln()
+  choices_of_weights = F64(terms.size - 1) * surprise(1, tally.supporting.size)
+  choices_of_breaks = breaks - log_ratio(breaks, tested)
+  needed = choices_of_columns + choices_of_weights + choices_of_breaks - max_formula_chance.ln()
+  equation.possible_targets(terms).any(target => {
+    var counts = Map<Residue, Int>(), total = 0.0
+    for row in tally.supporting { counts.increment(cell(sheet, target, row)) }
+    for _, count in counts { total += F64(count) * surprise(count, tally.supporting.size) }
+    total > needed
+  })
+}
+
+// Says how hard it is to guess a value that's in `count` of the rows. The row being guessed is one
+// of them, so most of it is discounted.
+fn surprise(count: Int, rows: Int) -> F64 { (F64(rows) / (F64(count) - 0.75)).ln() }
+
 fn has_distinct_rows(sheet: Sheet, terms: [Term], rows: [Size]) -> Bool {
+  columns = terms.flat_map(term => term.columns())
   var seen = Set<List<Residue>>()
   for row in rows {
-    seen.add(terms.map(term => value(sheet, term, row)))
+    seen.add(columns.map(column => cell(sheet, column, row)))
     if seen.size == terms.size - 1 + extra_distinct_rows { return true }
   }
 

@@ -36,7 +36,10 @@ pub fn draw(pool: Pool, width: Int, edit rng: Rng) -> Sample {
   }
 
   if columns.size < 2 { return Sample { rows: [], columns: [] } }
-  height = min(columns.size + 1 + spare_rows, complete.count() - held_out_rows)
+
+  // More rows are likelier to include a break, but flags need them to show all their combinations.
+  extra_rows = if rng.chance(0.5) { 0 } else { 6 }
+  height = min(columns.size + 1 + spare_rows + extra_rows, complete.count() - held_out_rows)
 
   // Random rows would seldom show what a column of mostly zeros does, so favor one column's others.
   var positions = List<Size>(), unusual = copy pool.columns[columns[0]].unusual

@@ -57,7 +57,7 @@ fn plan(pool: Pool, effort: F64, share: F64) -> List<Batch> {
   var batches = List<Batch>(), width = sample.widest(pool)
   while width >= 2 {
     // A narrow table has so few choices of columns that more samples would only repeat them.
-    enough = F64(32 + 4 * columns) * (F64(columns) / F64(width)).powi(3)
+    enough = F64(64 + 8 * columns) * (F64(columns) / F64(width)).powi(3)
     samples = effort * min(work / cost(width), enough) / F64(batches_per_width)
     batch = Batch { width, samples: samples.ceil().to_int() else panic("the work is finite") }
     batches.grow_by(batches_per_width, batch)

@@ -100,3 +100,13 @@ test "a column that's only looked up by its category isn't a formula" {
   csv = table_of("region,fee,net", 90, row => "r{row % 3},{row % 3 * 5},{noise(row, 0)}")
   expect formulas_in(csv).is_empty()
 }
+
+test "a column that's a little rarer in one group still has its formulas there" {
+  csv = table_of("region,fee,fee_tax", 1200, row => {
+    fee = if row / 2 % [24, 12][row % 2] == 0 { noise(row, 0) } else { 0 }
+    "r{row % 2},{fee},{fee * [20, 5][row % 2]}e-2"
+  })
+
+  expect formulas_in(csv)
+    == ["fee_tax = 0.2 * fee where region is r0", "fee_tax = 0.05 * fee where region is r1"]
+}

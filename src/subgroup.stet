@@ -27,15 +27,11 @@ pub fn search_all(
   whole: [Listed],
   settings: Settings,
 ) -> List<List<Subgroup>> {
-  // A column that's nearly constant everywhere still has formulas for the rows where it isn't.
-  everywhere =
-    constants_in(pool, settings).filter(each => each.break_rate > 0.0).map(each => each.relation)
   categories.map(category => {
     share = share_of_search(category, categories)
     parallel.map(category.groups, group => {
       group_pool = Pool(sheet, group.rows)
-      constants = constants_in(group_pool, settings)
-        .filter(each => each.break_rate == 0.0 or not everywhere.has(each.relation))
+      constants = constants_in(group_pool, settings).filter(each => is_particular(each, pool))
       known = Known.of(holding_in(sheet, group, whole) + constants.map(each => each.relation))
       proposals =
         search.propose(group_pool, settings, share).filter(each => not known.implies(each.relation))
@@ -61,6 +57,15 @@ pub fn holding_in(sheet: Sheet, group: Group, whole: [Listed]) -> List<Relation>
 pub fn fails_in(sheet: Sheet, group: Group, listed: Listed) -> Bool {
   tally = listed.finding.formula.tally(sheet, spread(group.rows, 64))
   tally.breaking.size > tally.supporting.size
+}
+
+// A column that's nearly constant throughout the file still has formulas for the rows where it
+// isn't. So a near constant only counts if it's much steadier in its group than in the whole file.
+fn is_particular(constant: Proposal, whole_pool: Pool) -> Bool {
+  if constant.break_rate == 0.0 { return true }
+  residuals = whole_pool.columns[constant.relation.columns()[0]].filled.list()
+    .map(position => whole_pool.residual(constant.relation, position))
+  F64(residuals.count(residual => residual != 0)) > 4.0 * constant.break_rate * F64(residuals.size)
 }
 
 fn constants_in(pool: Pool, settings: Settings) -> List<Proposal> {
