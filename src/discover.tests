@@ -133,6 +133,7 @@ test "a near-equality times a flag isn't passed off as a formula" {
 }
 
 test "a few rows of many flags have no formulas, though some always fit" {
+  set_time_limit(180s)
   header = List.filled_by(24, column => "f{column}").join(",")
   expect formulas_in(table_of(header, 18, row => noise_line(row, 24, 2))).is_empty()
 }

@@ -23,7 +23,21 @@ pub fn relations_in(sample: Sample, max_terms: Int, edit rng: Rng) -> List<Relat
   products = reduced.measure_products(edit rng)
   relations =
     reduced.sums() + reduced.with_one_product(products) + reduced.with_two_products(products)
-  relations.filter(relation => is_formula(relation, max_terms))
+  var kept = List<Relation>()
+  for relation in take relations {
+    if is_formula(relation, max_terms) and not leans_on_one_row(sample, relation, edit rng) {
+      kept.push(relation)
+    }
+  }
+
+  kept
+}
+
+// Says whether the sample would allow other weights too, if one of its rows were left out. That
+// row was then made to fit, as a typo can be by a term that's zero in all the other rows.
+fn leans_on_one_row(sample: Sample, relation: Relation, edit rng: Rng) -> Bool {
+  columns = relation.terms().map(term => sample.values_of(term))
+  Tableau(columns).probe(edit rng).has(0)
 }
 
 // A relation is worth proposing if it's short, and gives one column in terms of others.

@@ -1,5 +1,6 @@
 // Draws a random block of the table that has no blanks in it.
 import random { Rng }
+import ./formula { Term }
 import ./modular { Residue }
 import ./pool { Pool, majority }
 
@@ -61,6 +62,16 @@ pub fn draw(pool: Pool, width: Int, edit rng: Rng) -> Sample {
       Strip { column, residues: positions.map(position => pool.columns[column].residues[position]) }
     }),
   }
+}
+
+pub fn Sample.values_of(self, term: Term) -> List<Residue> {
+  var values = List.filled(@rows.size, Residue(1))
+  for column in term.columns() {
+    strip = @columns.first_where(each => each.column == column) else panic("it's from this sample")
+    values = modular.multiply_each(values, strip.residues)
+  }
+
+  values
 }
 
 // Where rows are scarce, a narrow sample does without spare ones.

@@ -26,3 +26,14 @@ test "a table that's too small proposes nothing" {
   expect proposals_for(each("a\n", "a,b\n", "a\n1\n2\n3\n4\n5\n6\n7\n", "a,b\n1,2\n2,4\n3,6\n"))
     .is_empty()
 }
+
+test "rare columns aren't bent to fit a typo, or each other" {
+  csv = table_of("a,b,rare,other_rare", 200, row => {
+    rare = if row % 20 == 0 { noise(row, 1) } else { 0 }
+    other_rare = if row % 30 == 0 { noise(row, 2) } else { 0 }
+    "{noise(row, 0)},{noise(row, 0) + if row % 40 == 0 { noise(row, 3) } else { 0 }},{rare},{other_rare}"
+  })
+
+  expect proposals_for(csv).map(proposal => proposal.relation)
+    == [relation_of([(1, :column(0)), (-1, :column(1))])]
+}
