@@ -42,6 +42,12 @@ fn Entry.overlaps(self, sheet: Sheet, other: Listed) -> Bool {
   tally.supporting.size > tally.breaking.size
 }
 
+// Says whether this is another way to get the other's target, or the other with more to it.
+pub fn Entry.can_replace(self, other: Entry) -> Bool {
+  columns = @listed.relation.columns()
+  @target == other.target or other.listed.relation.columns().all(column => columns.has(column))
+}
+
 pub fn Entry.accounts_for(self, sheet: Sheet, row: Size) -> Bool {
   (@listed.scope?.has(row) else true) and @listed.finding.formula.verdict(sheet, row) == :supports
 }

@@ -126,3 +126,27 @@ test "breaks that a small group's formula accounts for come after the others" wi
     expect run_command("in.csv --show 2") == CommandResult { stdout: expected }
   })
 }
+
+test "where a column is left blank for nothing, there's a formula with it and one without"
+    with scenarios {
+  csv = table_of("net,fee,total", 300, row => {
+    fee = if row % 25 == 0 { noise(row, 1) } else { 0 }
+    "{noise(row, 0)},{if fee == 0 { "" } else { "{fee}" }},{noise(row, 0) + fee}"
+  })
+
+  expected = """
+    Read 300 rows, with 3 numeric columns.
+
+    1. total = net
+       Supported by 288 rows (283 beyond its sample), broken by 12.
+       Another formula accounts for 12 of the breaks.
+         and 12 more, which --all lists
+
+    2. total = net + fee
+       Supported by 12 rows (6 beyond its sample), broken by 0, blank in 288.
+
+    """
+  with_file(csv, () => {
+    expect run_command("in.csv --show 0") == CommandResult { stdout: expected }
+  })
+}

@@ -21,7 +21,7 @@ const max_attempts = 4
 // A relation with one more term, and the positions of the breaking rows that it mends.
 data Extension { relation: Relation, mended: List<Size> }
 
-// Adds terms for as long as each gains support. Returns none if the formula turns out to be a
+// Adds terms for as long as each is an improvement. Returns none if the formula turns out to be a
 // known one with a term left off.
 pub fn complete(
   sheet: Sheet,
@@ -48,12 +48,18 @@ pub fn complete(
     }
 
     longer = judge.fit(sheet, proposal, rows, settings) else continue
-    if longer.tally.supporting.size > fit.tally.supporting.size {
-      return complete(sheet, longer, rows, known, settings)
-    }
+    if improves(sheet, longer, on: fit) { return complete(sheet, longer, rows, known, settings) }
   }
 
   fit
+}
+
+// The new term may have blanks, so the two are compared on the rows that both can be tested on.
+// Those have to be most of them, or the shorter formula still has a use.
+fn improves(sheet: Sheet, longer: Fit, on: Fit) -> Bool {
+  mended = longer.formula.tally(sheet, on.tally.breaking).supporting.size
+  spoiled = on.formula.tally(sheet, longer.tally.breaking).supporting.size
+  mended > spoiled and 2 * longer.tally.tested() > on.tally.tested()
 }
 
 // Returns the extensions that mend the most rows first, and then the simplest.

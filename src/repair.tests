@@ -47,3 +47,12 @@ test "a column that stands out in one row doesn't excuse that row" {
 
   expect formulas_in(csv) == ["b = a except [30]"]
 }
+
+test "a few blanks in the rare column don't bring back the short formula for the whole file" {
+  csv = table_of("net,fee,total", 400, row => {
+    fee = rare(row, 50, 1)
+    "{noise(row, 0)},{if row % 10 == 0 { "" } else { "{fee}" }},{noise(row, 0) + fee}"
+  })
+
+  expect formulas_in(csv) == ["total = net + fee", "total = net where fee is blank"]
+}

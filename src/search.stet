@@ -68,16 +68,18 @@ fn plan(pool: Pool, effort: F64, share: F64) -> List<Batch> {
 }
 
 fn run(pool: Pool, settings: Settings, batch: Batch, seed: Int) -> List<Proposal> {
-  var rng = random.stream(1, seed), proposed = Set<Relation>(), proposals = List<Proposal>()
+  var rng = random.stream(1, seed), proposals = Map<Relation, Proposal>()
   for _ in 0..batch.samples {
     drawn = sample.draw(pool, batch.width, edit rng)
     for relation in fitting.relations_in(drawn, settings.max_terms, edit rng) {
-      if proposed.has(relation) { continue }
+      if proposals.get(relation) is some(earlier) and earlier.sample.size <= drawn.rows.size {
+        continue
+      }
+
       break_rate = pool.screen(relation, settings.tolerance) else continue
-      proposed.add(relation)
-      proposals.push(Proposal { relation, sample: drawn.rows, break_rate })
+      proposals[relation] = Proposal { relation, sample: drawn.rows, break_rate }
     }
   }
 
-  proposals
+  proposals.values()
 }
