@@ -1,7 +1,7 @@
 // Chooses which formulas to list.
 import parallel
 import ./category { Category }
-import ./examine { examine }
+import ./examine { Candidate, examine, in_order }
 import ./judge { Listed }
 import ./known { Known }
 import ./pool { Pool }
@@ -22,15 +22,22 @@ pub fn discover(sheet: Sheet, categories: [Category], settings: Settings) -> Lis
   whole + choose_splits(sheet, categories, subgroups, whole, settings)
 }
 
-// Lists the simplest formulas first, so that it's their consequences that are left out.
+// Adds the proposals that hold in the whole file, and don't follow from those listed before them.
 fn choose(sheet: Sheet, proposals: [Proposal], settings: Settings, edit listed: List<Listed>) {
   rows = sheet.all_rows()
   var known = Known.of(listed.map(each => each.relation))
-  for proposal in proposals.sorted_by(each => each.preference()) {
-    fit = examine(sheet, proposal, rows, known, settings) else continue
-    listed.push(fit.listed(sheet, rows) else continue)
-    known.add(fit.relation)
-  }
+  in_order(proposals.map(proposal => Candidate { group: 0, proposal }), candidate => {
+    match examine(sheet, candidate.proposal, rows, known, settings) {
+      :accepted(fit) => if fit.listed(sheet, rows) is some(new) {
+        known.add(new.relation)
+        listed.push(new)
+      }
+      :replaced(longer) => return longer
+      :refused => {}
+    }
+
+    none
+  })
 }
 
 fn screened_on(pool: Pool, subgroups: [Subgroup], settings: Settings) -> List<Proposal> {

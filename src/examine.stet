@@ -7,17 +7,35 @@ import ./search { Proposal }
 import ./settings { Settings }
 import ./sheet { Sheet }
 
-// Returns the formula that the proposal leads to, if it's new and `rows` bear it out.
+pub type Outcome =
+  | accepted(Fit)
+  | replaced(Proposal)  // It lacked a term, and the longer formula has to wait for its turn.
+  | refused
+
+// A proposal, with the group whose rows produced it. The whole file is a single group.
+pub data Candidate { group: Size, proposal: Proposal }
+
 pub fn examine(
   sheet: Sheet,
   proposal: Proposal,
   rows: [Size],
   known: Known,
   settings: Settings,
-) -> Fit? {
-  if known.implies(proposal.relation) or redundancy.is_disguised(sheet, known, proposal) {
-    return none
-  }
+) -> Outcome {
+  if known.implies(proposal.relation) { return :refused }
+  if redundancy.is_disguised(sheet, known, proposal) { return :refused }
+  fit = judge.fit(sheet, proposal, rows, settings) else return :refused
+  if redundancy.is_truncated(sheet, known, fit) { return :refused }
+  repair.complete(sheet, fit, rows, known, settings)
+}
 
-  repair.complete(sheet, try judge.fit(sheet, proposal, rows, settings), rows, known, settings)
+// Visits the simplest first, so that it's their consequences that are left out. If `visit` returns
+// a proposal, that joins the queue.
+pub fn in_order(candidates: [Candidate], visit: fn(Candidate) -> Proposal?) {
+  var queue = candidates.sorted_by(each => each.proposal.preference()).reversed()
+  while queue.pop() is some(candidate) {
+    proposal = visit(candidate) else continue
+    at = queue.partition_point(each => each.proposal.preference() > proposal.preference())
+    queue.insert(at, Candidate { group: candidate.group, proposal })
+  }
 }

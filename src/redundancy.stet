@@ -1,6 +1,6 @@
 // Finds the consequences that `Known` can't see by itself, because they take a column's value.
 import ./evidence { spread }
-import ./judge { Listed }
+import ./judge { Fit, Listed }
 import ./known { Known }
 import ./modular
 import ./relation { Relation }
@@ -23,6 +23,22 @@ pub fn is_disguised(sheet: Sheet, known: Known, proposal: Proposal) -> Bool {
   }
 
   false
+}
+
+// Says whether a formula is a known one with the columns left off that never change in the rows
+// that support it, as `paid = total` is once `paid = total - refund` is known.
+pub fn is_truncated(sheet: Sheet, known: Known, fit: Fit) -> Bool {
+  var pinned = copy known
+  for column, values in sheet.columns {
+    if fit.relation.columns().has(column) { continue }
+    rows = fit.tally.supporting
+    first = rows.first_where(row => values.cells[row] is not :blank) else continue
+    is_steady =
+      rows.all(row => values.cells[row] is :blank or values.cells[row] == values.cells[first])
+    if is_steady { pin(edit pinned, sheet, column, first) }
+  }
+
+  pinned.implies(fit.relation)
 }
 
 // Says whether `relation` follows in nearly all the rows that support it. `splits` has formulas

@@ -4,6 +4,7 @@
 // since the real formula is `net = gross - refund`. Such a term keeps one value in the supporting
 // rows, and moves in step with the error in the breaking ones.
 import ./evidence { spread }
+import ./examine { Outcome }
 import ./fitting
 import ./formula { Term }
 import ./judge { Fit }
@@ -21,22 +22,21 @@ const max_attempts = 4
 // A relation with one more term, and the positions of the breaking rows that it mends.
 data Extension { relation: Relation, mended: List<Size> }
 
-// Adds terms for as long as each is an improvement. Returns none if the formula turns out to be a
-// known one with a term left off.
+// Accepts a formula unless one more term improves it, or turns it into a known one.
 pub fn complete(
   sheet: Sheet,
   take fit: Fit,
   rows: [Size],
   known: Known,
   settings: Settings,
-) -> Fit? {
-  if fit.tally.breaking.is_empty() { return fit }
+) -> Outcome {
+  if fit.tally.breaking.is_empty() { return :accepted(fit) }
   pool = Pool(
     sheet,
     Set.of(fit.sample + spread(fit.tally.supporting, 32) + spread(fit.tally.breaking, 32)).keys(),
   )
   extensions = extensions_of(fit.relation, pool)
-  if extensions.any(extension => known.implies(extension.relation)) { return none }
+  if extensions.any(extension => known.implies(extension.relation)) { return :refused }
 
   allowed =
     extensions.filter(extension => fitting.is_formula(extension.relation, settings.max_terms))
@@ -48,10 +48,12 @@ pub fn complete(
     }
 
     longer = judge.fit(sheet, proposal, rows, settings) else continue
-    if improves(sheet, longer, on: fit) { return complete(sheet, longer, rows, known, settings) }
+    if not improves(sheet, longer, on: fit) { continue }
+    break_rate = F64(longer.tally.breaking.size) / F64(longer.tally.tested())
+    return :replaced(Proposal { ..proposal, break_rate })
   }
 
-  fit
+  :accepted(fit)
 }
 
 // The new term may have blanks, so the two are compared on the rows that both can be tested on.

@@ -56,3 +56,23 @@ test "a few blanks in the rare column don't bring back the short formula for the
 
   expect formulas_in(csv) == ["total = net + fee", "total = net where fee is blank"]
 }
+
+test "a formula that gains a term waits for the simpler ones" {
+  csv = table_of("a,b,c,total,refund,paid", 400, row => {
+    (a, b, c, refund) = (noise(row, 3), noise(row, 4), noise(row, 5), rare(row, 100, 1))
+    total = a + b + c
+    "{a},{b},{c},{total + Int(row is 7 | 47)},{refund},{total - refund}"
+  })
+
+  expect formulas_in(csv)
+    == ["total = a + b + c except [7, 47]", "paid = total - refund except [7, 47]"]
+}
+
+test "a known formula isn't listed again without a column that's zero wherever it can be tested" {
+  csv = table_of("a,b,c,total,refund,paid", 100, row => {
+    (a, b, c, refund) = (noise(row, 3), noise(row, 4), noise(row, 5), rare(row, 5, 1))
+    "{if refund > 0 { "" } else { "{a}" }},{b},{c},{a + b + c},{refund},{a + b + c - refund}"
+  })
+
+  expect formulas_in(csv) == ["total = a + b + c", "paid = total - refund"]
+}

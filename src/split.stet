@@ -2,7 +2,7 @@
 import ./category { Category }
 import ./equation
 import ./evidence
-import ./examine { examine }
+import ./examine { Candidate, examine, in_order }
 import ./judge { Fit, Listed, Scope }
 import ./known { Known }
 import ./redundancy
@@ -42,14 +42,15 @@ pub fn choose(
   })
 
   // Breaks play no part in the order, so that the groups all choose the same columns.
-  var queue = List<(Size, Proposal)>()
-  for origin, each in subgroups {
-    for proposal in each.proposals { queue.push((origin, proposal)) }
+  var candidates = List<Candidate>()
+  for group, each in subgroups {
+    for proposal in each.proposals {
+      candidates.push(Candidate { group, proposal: Proposal { ..proposal, break_rate: 0.0 } })
+    }
   }
 
-  queue.sort_by(((_, proposal)) => (proposal.relation.complexity(), proposal.relation.columns()))
   var split = Split { sheet, category, earlier, settings, known }
-  for (origin, proposal) in queue { split.consider(origin, proposal) }
+  in_order(candidates, candidate => split.consider(candidate))
   split.add_constants(subgroups, whole)
   split.listed
 }
@@ -84,10 +85,16 @@ fn Split.add_constants(edit self, subgroups: [Subgroup], whole: [Listed]) {
   }
 }
 
-// `origin` is the group whose rows produced the proposal, and that has to confirm it.
-fn Split.consider(edit self, origin: Size, proposal: Proposal) {
-  rows = @category.groups[origin].rows
-  @offer(origin, examine(@sheet, proposal, rows, @known[origin], @settings) else return)
+// The group that produced a proposal has to confirm it. Returns a proposal to try in its place.
+fn Split.consider(edit self, candidate: Candidate) -> Proposal? {
+  rows = @category.groups[candidate.group].rows
+  match examine(@sheet, candidate.proposal, rows, @known[candidate.group], @settings) {
+    :accepted(fit) => @offer(candidate.group, fit)
+    :replaced(longer) => return Proposal { ..longer, break_rate: 0.0 }
+    :refused => {}
+  }
+
+  none
 }
 
 fn Split.offer(edit self, origin: Size, fit: Fit) {
