@@ -20,9 +20,12 @@ pub fn subtract(a: Residue, b: Residue) -> Residue {
   if a >= b { a - b } else { a + prime - b }
 }
 
+// 2^61 is 1 modulo the prime, so the product's high bits can be added to its low 61. The result is
+// less than twice the prime.
+fn folded_product(a: Residue, b: Residue) -> u64 { ((a *% b) & prime) + (a << 3).mul_high(b) }
+
 pub fn multiply(a: Residue, b: Residue) -> Residue {
-  // 2^61 is 1 modulo the prime, so the product's high bits can be added to its low 61.
-  sum = ((a *% b) & prime) + (a << 3).mul_high(b)
+  sum = folded_product(a, b)
   if sum >= prime { sum - prime } else { sum }
 }
 
@@ -69,9 +72,13 @@ pub fn multiply_each(left: [Residue], right: [Residue]) -> List<Residue> {
 pub fn dot(left: [Residue], right: [Residue]) -> Residue {
   require left.size == right.size
 
-  var sum: Residue = 0
-  for at, value in left { sum = add(sum, multiply(value, right[at])) }
-  sum
+  // The sum is only folded enough to stay in range, and is reduced once at the end.
+  var sum: u64 = 0
+  for at, value in left {
+    sum = (sum & prime) + (sum >> 61) + folded_product(value, right[at])
+  }
+
+  sum % prime
 }
 
 // Subtracts `factor` times `other` from `values`.
@@ -110,6 +117,13 @@ test "residues agree with wide arithmetic" (a: Residue, b: Residue) {
   if a != 0 { expect multiply(a, inverse(a)) == 1 }
 }
 
+test "a dot product is the sum of the products" (pairs: List<(Residue, Residue)>) {
+  var sum: Residue = 0
+  for (a, b) in pairs { sum = add(sum, multiply(a, b)) }
+  expect dot(pairs.map(pair => pair.0), pairs.map(pair => pair.1)) == sum
+}
+
+expect dot(List.filled(1000, Residue(prime - 1)), List.filled(1000, Residue(prime - 1))) == 1000
 expect inverses([2, 3, 5]) == [inverse(2), inverse(3), inverse(5)]
 
 test "a large cell's residue is the product of its factors'" (a: Int, b: Int) {

@@ -58,9 +58,10 @@ fn plan(pool: Pool, effort: F64, share: F64) -> List<Batch> {
   while width >= 2 {
     // A narrow table has so few choices of columns that more samples would only repeat them.
     enough = F64(64 + 8 * columns) * (F64(columns) / F64(width)).powi(3)
-    samples = effort * min(work / cost(width), enough) / F64(batches_per_width)
-    batch = Batch { width, samples: samples.ceil().to_int() else panic("the work is finite") }
-    batches.grow_by(batches_per_width, batch)
+    wanted = effort * min(work / cost(width), enough)
+    samples = wanted.ceil().to_int() else panic("the work is finite")
+    count = min(samples, batches_per_width)
+    batches.grow_by(count, Batch { width, samples: samples.ceil_div(count) })
     width = min(width - 1, (2 * width + 2) / 3)
   }
 

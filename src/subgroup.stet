@@ -46,7 +46,7 @@ fn share_of_search(category: Category, categories: [Category]) -> F64 {
   is_text = category.column is none
   groups =
     categories.sum(other => if (other.column is none) == is_text { other.groups.size } else { 0 })
-  (3.0 / F64(groups)).clamp(0.02, 0.5)
+  min(3.0 / F64(groups), 0.5)
 }
 
 // A formula of the whole file can still fail throughout a small group.
