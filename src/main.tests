@@ -10,6 +10,7 @@ test "the summary says what was read, from a file or standard input" with scenar
   csv = "name,x\na,1\nb,oops\nc,3\n"
   expected = """
     Read 3 rows, with 1 numeric column.
+    Not numeric: name.
     Text counts as blank in 1 cell of x, from line 3.
 
     No formulas were found.
@@ -81,6 +82,7 @@ test "a split is reported with its counts in the rest of the file" with scenario
 
   expected = """
     Read 40 rows, with 2 numeric columns.
+    Not numeric: region, shop.
     Tried splitting by: region, shop.
 
     1. tax = 0.2 * net where region is EU
@@ -108,6 +110,7 @@ test "breaks that a small group's formula accounts for come after the others" wi
 
   expected = """
     Read 300 rows, with 2 numeric columns.
+    Not numeric: region.
     Tried splitting by: region.
 
     1. tax = 0.2 * net
@@ -148,5 +151,13 @@ test "where a column is left blank for nothing, there's a formula with it and on
     """
   with_file(csv, () => {
     expect run_command("in.csv --show 0") == CommandResult { stdout: expected }
+  })
+}
+
+test "a decimal comma is read only when it's asked for" with scenarios {
+  csv = table_of("x;y", 20, row => "{noise(row, 0)},5;{2 * noise(row, 0) + 1},0")
+  with_file(csv, () => {
+    expect run_command("in.csv").stdout.contains("Not numeric: x, y.")
+    expect run_command("in.csv --decimal-comma").stdout.contains("1. y = 2 * x\n")
   })
 }

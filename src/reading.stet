@@ -55,11 +55,15 @@ fn parse(text: Str, options: Options) -> Sheet {
 
   // Both are keyed by the column's position in the file.
   var columns = Map<Int, Column>(), labels = Map<Int, Labels>()
+  var other_names = List<Text>()
   for at, name in names {
     if surveys[at].is_numeric() {
       columns[at] = Column { name, places: surveys[at].places }
-    } else if options.categories.is_empty() or options.categories.has(name) {
-      labels[at] = Labels { name }
+    } else {
+      other_names.push(name)
+      if options.categories.is_empty() or options.categories.has(name) {
+        labels[at] = Labels { name }
+      }
     }
   }
 
@@ -78,7 +82,7 @@ fn parse(text: Str, options: Options) -> Sheet {
     row += 1
   })
 
-  Sheet { lines, columns: into_values(columns), labels: into_values(labels) }
+  Sheet { lines, columns: into_values(columns), other_names, labels: into_values(labels) }
 }
 
 fn into_values<T>(take map: Map<Int, T>) -> List<T> {

@@ -17,6 +17,7 @@ pub fn write(sheet: Sheet, categories: [Category], listed: [Listed], rows_to_sho
 fn summary(sheet: Sheet, categories: [Category]) -> List<Text> {
   rows = sheet.lines.size.with_noun("row")
   var lines: List<Text> = ["Read {rows}, with {sheet.columns.size.with_noun("numeric column")}."]
+  if not sheet.other_names.is_empty() { lines.push("Not numeric: {sheet.other_names.join(", ")}.") }
   for column in sheet.columns {
     first = column.strays.first() else continue
     cells = column.strays.size.with_noun("cell")

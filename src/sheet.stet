@@ -17,7 +17,8 @@ pub data Labels { name: Text, rows: Map<Text, List<Size>> = Map() }
 pub data Sheet {
   lines: List<Size>,  // The line of the file on which each row starts.
   columns: List<Column>,
-  labels: List<Labels>,  // Only the text columns that can be categories are kept.
+  other_names: List<Text>,  // The columns that aren't numeric.
+  labels: List<Labels>,     // Only the text columns that can be categories are kept.
 }
 
 pub fn Cell.of(take units: big.Integer) -> Cell {
