@@ -1,4 +1,4 @@
-import ./examples { formulas_in, noise, table_of }
+import ./examples { formulas_in, noise, relation_of, sheet_of, table_of }
 
 test "a chain of sums is listed as its links, without what follows from them" {
   csv = table_of("a,b,subtotal,fee,total", 50, row => {
@@ -154,4 +154,30 @@ test "columns further left get their formulas first" {
   })
 
   expect formulas_in(csv) == ["total = a + b + c", "paid = total - refund"]
+}
+
+type Coefficient = Int where -999 <= it <= 999 and it != 0
+type Row = Int where 0 <= it < 60
+
+test "a planted formula is found, with exactly the rows that were spoiled" (
+  seed: u16,
+  first: Coefficient,
+  second: Coefficient,
+  typos: [Row; 2],
+  blanks: [Row; 6],
+) {
+  set_time_limit(120s)
+  csv = table_of("a,b,c,y", 60, row => {
+    (a, b, c) = (noise(row, seed), noise(row, Int(seed) + 1) - 500, noise(row, Int(seed) + 2))
+    y = first * a * b + second * c + Int(typos.has(row))
+    "{a},{b},{if blanks.has(row) { "" } else { "{c}" }},{y}e-2"
+  })
+
+  [listed] = discover(sheet_of(csv), [], Settings {}) else panic("expected one formula")
+  spoiled = Set.of(typos.filter(row => not blanks.has(row)).map(row => Size(row))).keys().sorted()
+  expect listed.relation
+    == relation_of([(first, :product(0, 1)), (second, :column(2)), (-100, :column(3))])
+  expect listed.finding.breaking == spoiled
+  expect listed.finding.blanks == Set.of(blanks).size
+  expect listed.finding.support == 60 - spoiled.size - listed.finding.blanks
 }
