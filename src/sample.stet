@@ -1,14 +1,12 @@
 // Draws a random block of the table that has no blanks in it.
 import random { Rng }
+import ./finding { min_confirming }
 import ./formula { Term }
 import ./modular { Residue }
 import ./pool { Pool, majority }
 
 // Rows beyond what the constant and the columns can be made to fit, whatever they hold.
 const spare_rows = 2
-
-// Rows that are always left out, so that they can confirm what the sample suggests.
-pub const held_out_rows = 3
 
 pub data Sample {
   rows: List<Size>,      // Rows of the sheet.
@@ -19,10 +17,11 @@ pub data Strip { column: Size, residues: List<Residue> }
 
 // Returns the most columns that a sample from this pool can have.
 pub fn widest(pool: Pool) -> Int {
-  min(pool.columns.size, max(pool.rows.size - held_out_rows - spare_rows - 1, 3))
+  min(pool.columns.size, max(pool.rows.size - min_confirming - spare_rows - 1, 3))
 }
 
-// Returns a sample of at most `width` columns.
+// Returns a sample of at most `width` columns. It leaves out enough rows to confirm what it
+// suggests.
 pub fn draw(pool: Pool, width: Int, edit rng: Rng) -> Sample {
   var order = List.filled_by(pool.columns.size, column => Size(column))
   rng.shuffle(edit order)
@@ -40,7 +39,7 @@ pub fn draw(pool: Pool, width: Int, edit rng: Rng) -> Sample {
 
   // More rows are likelier to include a break, but flags need them to show all their combinations.
   extra_rows = if rng.chance(0.5) { 0 } else { 6 }
-  height = min(columns.size + 1 + spare_rows + extra_rows, complete.count() - held_out_rows)
+  height = min(columns.size + 1 + spare_rows + extra_rows, complete.count() - min_confirming)
 
   // Random rows would seldom show what a column of mostly zeros does, so favor one column's others.
   var positions = List<Size>(), unusual = copy pool.columns[columns[0]].unusual
@@ -76,7 +75,7 @@ pub fn Sample.values_of(self, term: Term) -> List<Residue> {
 
 // Where rows are scarce, a narrow sample does without spare ones.
 fn rows_needed(width: Int) -> Int {
-  width + 1 + held_out_rows + if width > 3 { spare_rows } else { 0 }
+  width + 1 + min_confirming + if width > 3 { spare_rows } else { 0 }
 }
 
 // Counts the rows that differ from the usual value. A column that differs in just one row can be

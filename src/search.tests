@@ -8,7 +8,8 @@ fn proposals_for(csv: Str, settings: Settings = Settings {}) -> List<Proposal> {
 fn sums(blank_row: fn(Int) -> Bool) -> Text {
   table_of("a,b,other,c", 60, row => {
     (a, b) = (noise(row, 0), noise(row, 1))
-    "{a},{if blank_row(row) { "" } else { "{b}" }},{noise(row, 2)},{if row == 9 { 0 } else { a + b }}"
+    sum = if row == 9 { 0 } else { a + b }
+    "{a},{if blank_row(row) { "" } else { "{b}" }},{noise(row, 2)},{sum}"
   })
 }
 
@@ -31,7 +32,8 @@ test "rare columns aren't bent to fit a typo, or each other" {
   csv = table_of("a,b,rare,other_rare", 200, row => {
     rare = if row % 20 == 0 { noise(row, 1) } else { 0 }
     other_rare = if row % 30 == 0 { noise(row, 2) } else { 0 }
-    "{noise(row, 0)},{noise(row, 0) + if row % 40 == 0 { noise(row, 3) } else { 0 }},{rare},{other_rare}"
+    typo = if row % 40 == 0 { noise(row, 3) } else { 0 }
+    "{noise(row, 0)},{noise(row, 0) + typo},{rare},{other_rare}"
   })
 
   expect proposals_for(csv).map(proposal => proposal.relation)

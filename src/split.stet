@@ -62,12 +62,7 @@ fn Split.add_constants(edit self, subgroups: [Subgroup], whole: [Listed]) {
 
   // Until now, the constants have counted as known.
   @known = List.filled_by(subgroups.size, at => {
-    own = @listed.filter_map(each => if each.scope?.groups.has(at) else false {
-      each.relation
-    } else {
-      none
-    })
-
+    own = @listed.filter(each => each.scope?.groups.has(at) else false).map(each => each.relation)
     Known.of(subgroup.holding_in(@sheet, @category.groups[at], whole) + own)
   })
 
