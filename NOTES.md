@@ -4,7 +4,9 @@
 - How few are "the few rows" that may break a formula? We allow 5% of the rows that can be tested,
   rounded up, and `--tolerance` changes that.
 - Is a rounded result, such as tax to the nearest cent, a formula? We take "exact" at its word, so
-  a row that was rounded breaks the formula.
+  a row that was rounded breaks the formula, and a column that's usually rounded gets none.
+- What does "over the whole file" mean for a formula of some groups? We give its counts in those
+  groups, and then its counts in the rest of the file.
 
 ## Rules that must always hold
 1. The numbers of rows that support and break a formula are exact, and cover the whole file.
@@ -13,5 +15,43 @@
 3. A decimal means exactly what's written: 0.1 + 0.2 is 0.3, and being off in the last place is
    being wrong.
 4. No formula is reported without support beyond the rows that produced it.
-5. No formula is listed that follows linearly from those already listed.
+5. No formula is listed that follows linearly from those already listed for the same rows.
 6. The same file and options always give the same report.
+
+## Reading
+- A column is numeric if it has more numbers than other text. That text counts as blank, and the
+  summary says where it starts.
+- NA, N/A, #N/A, NaN, null, none, \N and - are blanks in a numeric column, in upper or lower case.
+- A number may have a sign and an exponent. One with a currency sign, a percent sign or thousands
+  separators is text, and so is one whose last digit is over 5,000 places from the point.
+- A row with more or fewer cells than the header stops the run. Empty lines are skipped.
+- A file that isn't UTF-8 is read as Latin-1, unless it has a zero byte, when it's refused.
+- An empty or repeated column name gets its position added, as in `amount#3`.
+
+## Support
+- The supporting rows outside the sample must be varied enough to give the same formula themselves.
+- Repeated rows prove nothing. A formula needs three more different rows than it has terms on its
+  right, so a link between two columns of two or three values each isn't reported.
+- A formula is refused if luck could explain it, given how many columns there are to choose from.
+  A sum of two columns needs about seven rows, and a formula among flags needs dozens.
+- Where a term isn't at its usual value, three rows must support the formula for each that breaks
+  it. So two columns that are nearly always zero aren't called equal.
+- If one more term mends a formula's breaks, as a rare refund may, the longer formula is listed in
+  its place. If that term is blank in most rows, both are listed.
+
+## Listing
+- Of formulas that follow from each other, the simplest are listed, and then the least broken.
+- A formula is also omitted if it follows once a listed one is multiplied by a column, or once one of
+  its factors is given a value, or a column that never changes in its supporting rows.
+- The column on the left is a guess. It's never also on the right, so `a * b = c * d` isn't listed.
+- A column that never changes is named in the summary, and is in no formula.
+
+## Splitting
+- A blank is a group of its own, as in "where coupon is blank".
+- One group must confirm a formula by itself, and do clearly better than the groups where it fails.
+  Other groups where it holds then share its entry, however small they are.
+- A group's constant, such as `tax = 0`, is listed only where a formula for that column fails.
+- The category that explains the most rows goes first, and others only add what it leaves out. Rows
+  are never split by two categories at once.
+- A formula that fails only in a small group stays a formula of the whole file. Breaking rows that
+  another formula accounts for are marked, and listed after the others.
