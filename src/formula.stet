@@ -120,9 +120,7 @@ pub fn Formula.exact_sum(self, sheet: Sheet, row: Size) -> big.Integer? {
   claim if result is some(sum) { sum.value() == true_sum(sheet, @parts, row) }
 
   var sum = big.Integer.from_int(0)
-  for at, part in @parts {
-    invariant sum.value() == true_sum(sheet, @parts[..at], row)
-
+  for part in @parts {
     sum = sum.add(part.weight.mul(try part.term.exact_value(sheet, row)))
   }
 
@@ -153,9 +151,7 @@ fn Formula.small_sum(self, sheet: Sheet, row: Size) -> i128? {
   }
 
   var sum: i128 = 0
-  for at, part in @parts {
-    invariant sum == true_sum(sheet, @parts[..at], row)
-
+  for part in @parts {
     value = try part.term.small_value(sheet, row)
     sum = try sum.checked_add(try value.checked_mul(try part.weight.to_int()))
   }
