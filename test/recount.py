@@ -1,16 +1,9 @@
 #!/usr/bin/env python3
-"""Runs the built program, $PROGRAM, on made-up exports, and checks all that it prints.
-
-Each printed formula is parsed and counted again with Python's fractions, so this shares nothing
-with the program: not the reading of decimals, the arithmetic or the wording.
-"""
-import csv
-import os
+"""Audits the reports on made-up exports of orders, whose formulas are known."""
 import random
-import re
-import subprocess
 from decimal import Decimal
-from fractions import Fraction
+
+from audit import audit, run
 
 TAX_RATES = {"EU": Decimal("0.2"), "UK": Decimal("0.2"), "CA": Decimal("0.05"), "US": 0}
 
@@ -60,86 +53,14 @@ def make_row(rng, noise_columns):
     return {name: written(value) for name, value in row.items()}
 
 
-def parse_sum(text):
-    """Turns `2 * a * b - c` into {("a", "b"): 2, ("c",): -1}."""
-    terms = {}
-    for term in text.replace(" - ", " + -").split(" + "):
-        weight, names = Fraction(-1 if term.startswith("-") else 1), []
-        for factor in term.lstrip("-").split(" * "):
-            if factor[0].isdigit():
-                weight *= Fraction(factor)
-            else:
-                names.append(factor)
-        terms[tuple(sorted(names))] = weight
-    return terms
-
-
-def evaluate(terms, row):
-    total = 0
-    for names, weight in terms.items():
-        for name in names:
-            weight *= Fraction(row[name])
-        total += weight
-    return total
-
-
-def count(pattern, text):
-    match = re.search(pattern.replace("#", r"([\d,]*\d)"), text)
-    return int(match[1].replace(",", "")) if match else 0
-
-
-def check_entry(entry, rows):
-    """Checks one formula's counts and breaking rows, and returns its title."""
-    title = entry.splitlines()[0].split(". ", 1)[1]
-    equation, _, condition = title.partition(" where ")
-    target, right = equation.split(" = ")
-    terms = parse_sum(right)
-    needed = {target}.union(*terms)
-    category, _, labels = condition.partition(" is ")
-    labels = labels.split(" or ")
-
-    inside = {"supports": 0, "breaks": 0, "blank": 0}
-    outside, breaking = dict(inside), []
-    for line, row in enumerate(rows, start=2):
-        counts = inside if not condition or (row[category] or "blank") in labels else outside
-        if any(row[name] == "" for name in needed):
-            counts["blank"] += 1
-        elif (expected := evaluate(terms, row)) == Fraction(row[target]):
-            counts["supports"] += 1
-        else:
-            counts["breaks"] += 1
-            if counts is inside:
-                breaking.append((line, Fraction(row[target]), expected))
-
-    assert count("Supported by #", entry) == inside["supports"], entry
-    assert count(r"\), broken by #", entry) == inside["breaks"], entry
-    assert count("blank in #", entry) == inside["blank"], entry
-    assert count("file, supported by #", entry) == outside["supports"], entry
-    assert count("and broken by #", entry) == outside["breaks"], entry
-    assert 3 <= count(r"\(# beyond", entry) < inside["supports"], entry
-    shown = re.findall(r"line (\d+): \w+ is (\S+), but the formula gives (\S+)", entry)
-    assert sorted((int(n), Fraction(a), Fraction(b)) for n, a, b in shown) == breaking, entry
-    return title
-
-
-def run():
-    command = [os.environ["PROGRAM"], "export.csv", "--all"]
-    return subprocess.run(command, check=True, capture_output=True, text=True).stdout
-
-
 def check_export(seed, row_count, noise_columns):
     rng = random.Random(seed)
     rows = [make_row(rng, noise_columns) for _ in range(row_count)]
-    with open("export.csv", "w", newline="") as file:
-        writer = csv.DictWriter(file, rows[0])
-        writer.writeheader()
-        writer.writerows(rows)
-
-    report = run()
+    report, entries = audit(rows)
     assert run() == report, "a second run gave another report"
 
     # The planted formulas are independent, so any other is either false or follows from them.
-    titles = [check_entry(entry, rows) for entry in report.split("\n\n")[1:]]
+    titles = [entry.title for entry in entries]
     assert titles == PLANTED, titles
 
 

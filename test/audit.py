@@ -1,0 +1,133 @@
+"""Runs the built program, $PROGRAM, on a table, and checks all that it prints.
+
+Each printed formula is parsed and counted again with Python's fractions, so this shares nothing
+with the program: not the reading of decimals, the arithmetic or the wording.
+
+A row maps each column's name to the text of its cell. A sum maps each term to its weight, so
+`2 * a * b - c` is {("a", "b"): 2, ("c",): -1}.
+"""
+import csv
+import os
+import re
+import subprocess
+from fractions import Fraction
+
+
+def parse_sum(text):
+    terms = {}
+    for term in text.replace(" - ", " + -").split(" + "):
+        weight, names = Fraction(-1 if term.startswith("-") else 1), []
+        for factor in term.lstrip("-").split(" * "):
+            if factor[0].isdigit():
+                weight *= Fraction(factor)
+            else:
+                names.append(factor)
+        assert tuple(sorted(names)) not in terms, text
+        terms[tuple(sorted(names))] = weight
+    return terms
+
+
+def evaluate(terms, row):
+    total = 0
+    for names, weight in terms.items():
+        for name in names:
+            weight *= Fraction(row[name])
+        total += weight
+    return total
+
+
+def label_of(cell):
+    """In a numeric category, 2 and 2.0 are the same group."""
+    try:
+        return Fraction(cell)
+    except ValueError:
+        return cell
+
+
+class Entry:
+    """One formula of the report, with the lines that really support it, break it and are blank."""
+
+    def __init__(self, text, rows):
+        self.text = text
+        self.title = text.splitlines()[0].split(". ", 1)[1]
+        equation, _, condition = self.title.partition(" where ")
+        target, right = equation.split(" = ")
+        terms = parse_sum(right)
+        assert all(target not in names for names in terms), text
+        self.zero_sum = {**terms, (target,): Fraction(-1)}
+        needed = {target}.union(*terms)
+        category, _, labels = condition.partition(" is ")
+        labels = ["" if label == "blank" else label_of(label) for label in labels.split(" or ")]
+
+        self.scope, self.supporting, self.breaking = set(), set(), {}
+        for line, row in enumerate(rows, start=2):
+            if not category or label_of(row[category]) in labels:
+                self.scope.add(line)
+            if any(row[name] == "" for name in needed):
+                continue
+            recorded, expected = Fraction(row[target]), evaluate(terms, row)
+            if recorded == expected:
+                self.supporting.add(line)
+            else:
+                self.breaking[line] = (line, recorded, expected)
+
+    def printed(self, pattern):
+        match = re.search(pattern.replace("#", r"([\d,]*\d)"), self.text)
+        return int(match[1].replace(",", "")) if match else 0
+
+    def check_counts(self):
+        scope, supporting, breaking = self.scope, self.supporting, set(self.breaking)
+        assert self.printed("Supported by #") == len(supporting & scope), self.text
+        assert self.printed(r"\), broken by #") == len(breaking & scope), self.text
+        assert self.printed("blank in #") == len(scope - supporting - breaking), self.text
+        assert self.printed("file, supported by #") == len(supporting - scope), self.text
+        assert self.printed("and broken by #") == len(breaking - scope), self.text
+
+        # It takes a row to settle each weight on the right, so no sample can be smaller than that.
+        most_beyond = len(supporting & scope) - (len(self.zero_sum) - 1)
+        assert 3 <= self.printed(r"\(# beyond") <= most_beyond, self.text
+
+        shown = re.findall(r"line (\d+): \w+ is (\S+), but the formula gives (\S+)", self.text)
+        shown = sorted((int(line), Fraction(a), Fraction(b)) for line, a, b in shown)
+        assert shown == [self.breaking[line] for line in sorted(breaking & scope)], self.text
+
+    def applies_to(self, lines):
+        breaks, support = len(lines & set(self.breaking)), len(lines & self.supporting)
+        return lines <= self.scope and breaks <= support
+
+
+def is_weighted_sum(wanted, sums):
+    """Says whether some multiples of `sums` add up to `wanted`, by exact elimination."""
+    pivots = []
+    for terms in sums + [wanted]:
+        rest = dict(terms)
+        for pivot_term, pivot in pivots:
+            factor = Fraction(rest.get(pivot_term, 0)) / pivot[pivot_term]
+            for term, weight in pivot.items():
+                rest[term] = rest.get(term, 0) - factor * weight
+        rest = {term: weight for term, weight in rest.items() if weight}
+        if rest:
+            pivots.append((min(rest), rest))
+    return not rest
+
+
+def run(*options):
+    command = [os.environ["PROGRAM"], "export.csv", "--all", *options]
+    return subprocess.run(command, check=True, stdout=subprocess.PIPE, encoding="utf-8").stdout
+
+
+def audit(rows, *options):
+    """Returns the report on these rows, and its entries."""
+    with open("export.csv", "w", newline="", encoding="utf-8") as file:
+        writer = csv.DictWriter(file, rows[0])
+        writer.writeheader()
+        writer.writerows(rows)
+
+    report = run(*options)
+    entries = [Entry(text, rows) for text in report.split("\n\n") if text[0].isdigit()]
+    for entry in entries:
+        entry.check_counts()
+        others = [each for each in entries if each is not entry and each.applies_to(entry.scope)]
+        follows = is_weighted_sum(entry.zero_sum, [each.zero_sum for each in others])
+        assert not follows, f"{entry.title} follows from the others:\n{report}"
+    return report, entries
