@@ -22,6 +22,12 @@ pub fn examine(
   known: Known,
   settings: Settings,
 ) -> Outcome {
+  // No row that produced a proposal can go on to confirm it, even after a repair.
+  claim if result is :accepted(fit) { fit.solution.sample == proposal.sample }
+  claim if result is :replaced(longer) {
+    repair.carries_over(sheet, proposal.sample, longer.relation, longer.sample)
+  }
+
   if known.implies(proposal.relation) { return :refused }
   if redundancy.is_disguised(sheet, known, proposal) { return :refused }
   fit = judge.fit(sheet, proposal, rows, settings) else return :refused

@@ -48,7 +48,7 @@ pub fn Term.order(self) -> (Int, Int, Int) {
 
 pub fn Formula.terms(self) -> List<Term> { @parts.map(part => part.term) }
 
-spec fn has_blank(sheet: Sheet, term: Term, row: Size) -> Bool {
+pub spec fn has_blank(sheet: Sheet, term: Term, row: Size) -> Bool {
   match term {
     :constant => false
     :column(column) => cell_at(sheet, column, row) is :blank
@@ -57,7 +57,7 @@ spec fn has_blank(sheet: Sheet, term: Term, row: Size) -> Bool {
   }
 }
 
-spec fn cell_at(sheet: Sheet, column: Size, row: Size) -> Cell {
+pub spec fn cell_at(sheet: Sheet, column: Size, row: Size) -> Cell {
   is_inside = column < sheet.columns.size and row < sheet.columns[column].cells.size
   if is_inside { sheet.columns[column].cells[row] } else { :blank }
 }
@@ -71,7 +71,7 @@ spec fn true_units(cell: Cell) -> Int {
   }
 }
 
-spec fn true_value(sheet: Sheet, term: Term, row: Size) -> Int {
+pub spec fn true_value(sheet: Sheet, term: Term, row: Size) -> Int {
   match term {
     :constant => 1
     :column(column) => true_units(cell_at(sheet, column, row))

@@ -6,19 +6,23 @@ import ./relation { Relation }
 import ./search { Proposal }
 import ./settings { Settings }
 import ./sheet { Sheet }
-import ./solve { solve }
+import ./solve { Solution, solve }
 
 // A formula that's convincing in the rows that it was tested on.
-pub data Fit { relation: Relation, formula: Formula, sample: List<Size>, tally: Tally }
+pub data Fit { relation: Relation, solution: Solution, tally: Tally }
 
 pub fn fit(sheet: Sheet, proposal: Proposal, rows: [Size], settings: Settings) -> Fit? {
-  formula = try solve(sheet, proposal.relation.terms(), proposal.sample)
-  tally = formula.tally(sheet, rows)
-  if not evidence.is_convincing(sheet, formula, proposal.sample, tally, settings.tolerance) {
+  claim if result is some(found) { found.solution.sample == proposal.sample }
+
+  solution = try solve(sheet, proposal.relation.terms(), proposal.sample)
+  tally = solution.formula.tally(sheet, rows)
+  if not evidence.is_convincing(
+    sheet, solution.formula, solution.sample, tally, settings.tolerance,
+  ) {
     return none
   }
 
-  Fit { relation: proposal.relation, formula, sample: proposal.sample, tally }
+  Fit { relation: proposal.relation, solution, tally }
 }
 
 pub data Listed {
@@ -44,6 +48,6 @@ pub fn Scope.has(self, row: Size) -> Bool {
 }
 
 pub fn Fit.listed(self, sheet: Sheet, rows: [Size]) -> Listed? {
-  finding = try Finding.of(sheet, @formula, @sample, rows)
+  finding = try Finding.of(sheet, @solution, rows)
   Listed { relation: @relation, finding, examples: evidence.spread(@tally.supporting, 64) }
 }

@@ -6,7 +6,7 @@
 import ./evidence { spread }
 import ./examine { Outcome }
 import ./fitting
-import ./formula { Term }
+import ./formula { Term, has_blank }
 import ./judge { Fit }
 import ./known { Known }
 import ./modular { Residue }
@@ -30,10 +30,16 @@ pub fn complete(
   known: Known,
   settings: Settings,
 ) -> Outcome {
+  claim if result is :accepted(accepted) { accepted.solution == (old fit).solution }
+  claim if result is :replaced(longer) {
+    carries_over(sheet, (old fit).solution.sample, longer.relation, longer.sample)
+  }
+
   if fit.tally.breaking.is_empty() { return :accepted(fit) }
   pool = Pool(
     sheet,
-    Set.of(fit.sample + spread(fit.tally.supporting, 32) + spread(fit.tally.breaking, 32)).keys(),
+    Set.of(fit.solution.sample + spread(fit.tally.supporting, 32) + spread(fit.tally.breaking, 32))
+      .keys(),
   )
   extensions = extensions_of(fit.relation, pool)
   if extensions.any(extension => known.implies(extension.relation)) { return :refused }
@@ -43,7 +49,7 @@ pub fn complete(
   for extension in allowed.first_items(max_attempts) {
     proposal = Proposal {
       relation: extension.relation,
-      sample: sample_for(extension, fit, pool),
+      sample: sample_for(sheet, extension, fit, pool),
       break_rate: 0.0,
     }
 
@@ -59,8 +65,8 @@ pub fn complete(
 // The new term may have blanks, so the two are compared on the rows that both can be tested on.
 // Those have to be most of them, or the shorter formula still has a use.
 fn improves(sheet: Sheet, longer: Fit, on: Fit) -> Bool {
-  mended = longer.formula.tally(sheet, on.tally.breaking).supporting.size
-  spoiled = on.formula.tally(sheet, longer.tally.breaking).supporting.size
+  mended = longer.solution.formula.tally(sheet, on.tally.breaking).supporting.size
+  spoiled = on.solution.formula.tally(sheet, longer.tally.breaking).supporting.size
   mended > spoiled and 2 * longer.tally.tested() > on.tally.tested()
 }
 
@@ -134,17 +140,34 @@ fn extend(
 
 // The new term's weight comes from one mended row, which leaves the others to confirm it. If the
 // term has blanks in the old sample, other supporting rows take their place.
-fn sample_for(extension: Extension, fit: Fit, pool: Pool) -> List<Size> {
-  var kept = List<Size>()
+fn sample_for(sheet: Sheet, extension: Extension, fit: Fit, pool: Pool) -> List<Size> {
+  claim carries_over(sheet, fit.solution.sample, extension.relation, result)
+
+  earlier = fit.solution.sample
+  var kept = earlier.filter(row => can_test(sheet, extension.relation, row))
   for position, row in pool.rows {
-    if pool.residual(fit.relation, position) == 0
+    if kept.size < earlier.size
+        and not earlier.has(row)
+        and pool.residual(fit.relation, position) == 0
         and pool.residual(extension.relation, position) == 0 {
       kept.push(row)
     }
   }
 
-  kept.sort_by(row => not fit.sample.has(row))
-  kept.truncate(fit.sample.size)
   kept.push(pool.rows[extension.mended[0]])
   kept
+}
+
+// Says that the longer relation's sample has each row of the earlier sample, unless a blank keeps
+// that row from supporting it.
+pub spec fn carries_over(sheet: Sheet, earlier: [Size], longer: Relation, sample: [Size]) -> Bool {
+  every row in earlier {
+    sample.has(row) or any part in longer.parts { has_blank(sheet, part.term, row) }
+  }
+}
+
+fn can_test(sheet: Sheet, relation: Relation, row: Size) -> Bool {
+  claim result == every part in relation.parts { not has_blank(sheet, part.term, row) }
+
+  relation.parts.all(part => part.term.exact_value(sheet, row) is not none)
 }

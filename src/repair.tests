@@ -1,4 +1,4 @@
-import ./examples { formulas_in, noise, table_of }
+import ./examples { formulas_in, noise, relation_of, sheet_of, table_of }
 
 fn rare(row: Int, every_nth: Int, column: Int) -> Int {
   if row % every_nth == column { noise(row, column) } else { 0 }
@@ -75,4 +75,22 @@ test "a known formula isn't listed again without a column that's zero wherever i
   })
 
   expect formulas_in(csv) == ["total = a + b + c", "paid = total - refund"]
+}
+
+test "a repaired formula isn't confirmed by the rows that produced either of its forms" {
+  sheet = sheet_of(table_of("net,fee,total", 200, row => {
+    fee = rare(row, 40, 9)
+    "{noise(row, 0)},{if row == 1 { "" } else { "{fee}" }},{noise(row, 0) + fee}"
+  }))
+
+  relation = relation_of([(1, :column(0)), (-1, :column(2))])
+  short = Proposal { relation, sample: [0, 1, 2, 3], break_rate: 0.0 }
+  :replaced(longer) = examine.examine(sheet, short, sheet.all_rows(), Known(), Settings {})
+    else panic("the fee mends every break")
+
+  // Row 1's fee is blank, so another row takes its place. The last row gives the fee its weight.
+  [0, 2, 3, substitute, mended] = longer.sample else panic("a row of the first sample is lost")
+  expect substitute > 3 and rare(substitute, 40, 9) == 0 and rare(mended, 40, 9) > 0
+  fit = judge.fit(sheet, longer, sheet.all_rows(), Settings {}) else panic("nothing breaks it")
+  expect fit.listed(sheet, sheet.all_rows())?.finding.confirming == 199 - 5
 }

@@ -1,13 +1,70 @@
 // Works out a formula's exact weights, by elimination on a sample of rows.
 import big { Integer }
-import ./formula { Formula, Part, Term }
+import ./formula { Formula, Part, Term, cell_at, has_blank, true_value }
 import ./fraction { gcd, quotient }
 import ./sheet { Sheet }
 
-// Returns the formula that uses all of `terms` and fits all of `rows`. Returns none if there's no
+// A formula, with the rows that its weights came from. Only `solve` makes one, so a formula can't
+// be passed on with any other sample.
+pub type Solution { pub readonly formula: Formula, pub readonly sample: List<Size> }
+
+// Returns the formula that uses all of `terms` and fits all of `sample`. Returns none if there's no
 // such formula, if the rows leave a choice, or if one of them has a blank.
-pub fn solve(sheet: Sheet, terms: [Term], rows: [Size]) -> Formula? {
+pub fn solve(sheet: Sheet, terms: [Term], sample: [Size]) -> Solution? {
   require not terms.is_empty()
+  claim if result is some(solution) { solution.sample == sample }
+
+  Solution { formula: try formula_for(terms, try values_in(sheet, terms, sample)), sample }
+}
+
+// Whatever the rows outside its sample had held, the formula would have been the same. So it can't
+// have been bent to fit them.
+pub proof fn other_rows_play_no_part(sheet: Sheet, other: Sheet, terms: [Term], sample: [Size]) {
+  require not terms.is_empty()
+  claim if solve(sheet, terms, sample) returns some(solution)
+      and agree(sheet, other, solution.sample) {
+    if solve(other, terms, sample) returns again { again == some(solution) }
+  }
+}
+
+proof fn same_matrix(
+  ours: [List<Integer>],
+  theirs: [List<Integer>],
+  sheet: Sheet,
+  other: Sheet,
+  terms: [Term],
+  rows: [Size],
+) {
+  require agree(sheet, other, rows)
+  require is_matrix(ours, sheet, terms, rows), is_matrix(theirs, other, terms, rows)
+
+  about is_matrix(ours, sheet, terms, rows), is_matrix(theirs, other, terms, rows)
+  claim ours == theirs
+
+  prove every row in 0..rows.size { ours[row] == theirs[row] } by {
+    prove every at in 0..terms.size { ours[row][at] == theirs[row][at] } by {
+      ours[row][at].equals_by_value(theirs[row][at])
+    }
+  }
+}
+
+spec fn is_matrix(matrix: [List<Integer>], sheet: Sheet, terms: [Term], rows: [Size]) -> Bool {
+  matrix.size == rows.size and every at, row in rows { are_values(matrix[at], sheet, terms, row) }
+}
+
+spec fn agree(sheet: Sheet, other: Sheet, rows: [Size]) -> Bool {
+  every row in rows {
+    every column: Size { cell_at(sheet, column, row) == cell_at(other, column, row) }
+  }
+}
+
+// Returns the value of each term in each row, or none if there's a blank.
+fn values_in(sheet: Sheet, terms: [Term], rows: [Size]) -> List<List<Integer>>? {
+  claim (result is none) == any row in rows {
+    any term in terms { has_blank(sheet, term, row) }
+  }
+
+  claim if result is some(matrix) { is_matrix(matrix, sheet, terms, rows) }
 
   var matrix = List<List<Integer>>()
   for row in rows {
@@ -16,6 +73,15 @@ pub fn solve(sheet: Sheet, terms: [Term], rows: [Size]) -> Formula? {
     matrix.push(values)
   }
 
+  matrix
+}
+
+spec fn are_values(values: [Integer], sheet: Sheet, terms: [Term], row: Size) -> Bool {
+  values.size == terms.size
+    and every at, term in terms { values[at].value() == true_value(sheet, term, row) }
+}
+
+fn formula_for(terms: [Term], take matrix: List<List<Integer>>) -> Formula? {
   last = terms.size - 1
   for at in 0..last {
     below = try matrix[at..].find_where(values => not values[at].is_zero())

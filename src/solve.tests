@@ -2,7 +2,7 @@ import ./examples { formula_of, sheet_of }
 
 fn solve_all(csv: Str, terms: [Term]) -> Formula? {
   sheet = sheet_of(csv)
-  solve(sheet, terms, sheet.all_rows())
+  solve(sheet, terms, sheet.all_rows())?.formula
 }
 
 const line: List<Term> = [:constant, :column(0), :column(1)]

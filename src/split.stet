@@ -109,8 +109,8 @@ fn Split.list(edit self, fit: Fit) {
   var groups = List<Size>(), rows = List<Size>(), support_elsewhere = 0, breaks_elsewhere = 0
   var support_failing = 0, breaks_failing = 0
   for at, group in @category.groups {
-    tally = fit.formula.tally(@sheet, group.rows)
-    holds = evidence.is_tolerable(@sheet, fit.formula, tally, @settings.tolerance)
+    tally = fit.solution.formula.tally(@sheet, group.rows)
+    holds = evidence.is_tolerable(@sheet, fit.solution.formula, tally, @settings.tolerance)
     if holds and @is_news(at, fit.relation, tally.supporting) {
       groups.push(at)
       rows.extend(group.rows)
