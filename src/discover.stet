@@ -28,7 +28,7 @@ fn choose(sheet: Sheet, proposals: [Proposal], settings: Settings, edit listed: 
   var known = Known.of(listed.map(each => each.relation))
   in_order(proposals.map(proposal => Candidate { group: 0, proposal }), candidate => {
     match examine(sheet, candidate.proposal, rows, known, settings) {
-      :accepted(fit) => if fit.listed(sheet, rows) is some(new) {
+      :accepted(fit) => if fit.listed(sheet, scope: none) is some(new) {
         known.add(new.relation)
         listed.push(new)
       }
@@ -54,22 +54,23 @@ fn choose_splits(
   whole: [Listed],
   settings: Settings,
 ) -> List<Listed> {
-  merits = parallel.filled_by(categories.size, at => {
-    merit(split.choose(sheet, categories[at], subgroups[at], whole, [], settings))
+  alone = parallel.filled_by(categories.size, at => {
+    split.choose(sheet, categories[at], subgroups[at], whole, [], settings)
   })
 
   var listed = List<Listed>()
-  for at in List.filled_by(categories.size, at => at).sorted_by(at => -(merits[at] else 0)) {
-    if merits[at] is none { continue }
-    listed.append(split.choose(sheet, categories[at], subgroups[at], whole, listed, settings))
+  for at in List.filled_by(categories.size, at => at).sorted_by(at => -merit(alone[at])) {
+    if listed.is_empty() {
+      listed = alone[at]
+    } else if not alone[at].is_empty() {
+      listed.append(split.choose(sheet, categories[at], subgroups[at], whole, listed, settings))
+    }
   }
 
   listed
 }
 
-// Counts the supporting rows, less one for each group that the report has to name. Returns none if
-// nothing is listed.
-fn merit(listed: [Listed]) -> Int? {
-  if listed.is_empty() { return none }
-  listed.sum(each => each.finding.support - (each.scope?.groups.size else 0))
+// Counts the supporting rows, less one for each group that the report has to name.
+fn merit(listed: [Listed]) -> Int {
+  listed.sum(each => each.finding.support - (each.finding.scope?.groups.size else 0))
 }

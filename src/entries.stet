@@ -22,14 +22,14 @@ pub fn arrange(sheet: Sheet, listed: [Listed]) -> List<Entry> {
 }
 
 fn Entry.place(self) -> (Size, Text, List<Size>) {
-  (@target, @listed.scope?.category else "", @listed.scope?.groups else [])
+  (@target, @listed.finding.scope?.category else "", @listed.finding.scope?.groups else [])
 }
 
 // Formulas of the whole file choose their targets first, and among those, the ones with no
 // choice. Then it goes from left to right, since later columns tend to come from earlier ones.
 fn turn(listed: Listed) -> (Bool, Bool, List<Size>) {
   (
-    listed.scope is not none,
+    listed.finding.scope is not none,
     equation.possible_targets(listed.relation.terms()).size > 1,
     listed.relation.columns().reversed(),
   )
@@ -37,7 +37,7 @@ fn turn(listed: Listed) -> (Bool, Bool, List<Size>) {
 
 // Formulas that apply to different rows can have the same target.
 fn Entry.overlaps(self, sheet: Sheet, other: Listed) -> Bool {
-  rows = other.examples.filter(row => @listed.scope?.has(row) else true)
+  rows = other.examples.filter(row => @listed.finding.covers(row))
   tally = @listed.finding.formula.tally(sheet, rows)
   tally.supporting.size > tally.breaking.size
 }
@@ -49,12 +49,12 @@ pub fn Entry.can_replace(self, other: Entry) -> Bool {
 }
 
 pub fn Entry.accounts_for(self, sheet: Sheet, row: Size) -> Bool {
-  (@listed.scope?.has(row) else true) and @listed.finding.formula.verdict(sheet, row) == :supports
+  @listed.finding.covers(row) and @listed.finding.formula.verdict(sheet, row) == :supports
 }
 
 pub fn Entry.equation(self, sheet: Sheet) -> Text {
   text = equation.text(sheet, @listed.finding.formula, @target)
-  scope = @listed.scope else return text
+  scope = @listed.finding.scope else return text
   labels = scope.labels.map(label => shown_label(label))
   "{text} where {equation.quoted(scope.category)} is {labels.join(" or ")}"
 }

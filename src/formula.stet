@@ -173,6 +173,7 @@ pub fn Formula.verdict(self, sheet: Sheet, row: Size) -> Verdict {
 pub fn Formula.tally(self, sheet: Sheet, rows: [Size]) -> Tally {
   claim result.supporting == rows.filter(row => true_verdict(sheet, self, row) == :supports)
   claim result.breaking == rows.filter(row => true_verdict(sheet, self, row) == :breaks)
+  claim result.blanks == rows.count(row => true_verdict(sheet, self, row) == :blank)
   claim result.supporting.size + result.breaking.size + result.blanks == rows.size
 
   // A missing cell is never evidence for a formula, and never gets a row accused.

@@ -3,6 +3,7 @@ import ./evidence
 import ./finding { Finding }
 import ./formula { Formula, Tally }
 import ./relation { Relation }
+import ./scope { Scope }
 import ./search { Proposal }
 import ./settings { Settings }
 import ./sheet { Sheet }
@@ -29,25 +30,9 @@ pub data Listed {
   relation: Relation,
   finding: Finding,
   examples: List<Size>,  // Some of the rows that support it.
-  scope: Scope? = none,  // It's none for a formula of the whole file.
 }
 
-// The groups that a formula is listed for, and how it does in the rest of the file.
-pub data Scope {
-  category: Text,
-  column: Size?,  // Set if the category is one of the numeric columns.
-  groups: List<Size>,
-  labels: List<Text>,  // For each of those groups.
-  rows: List<Size>,    // In order.
-  support_elsewhere: Int,
-  breaks_elsewhere: Int,
-}
-
-pub fn Scope.has(self, row: Size) -> Bool {
-  @rows.get(@rows.partition_point(each => each < row)) == row
-}
-
-pub fn Fit.listed(self, sheet: Sheet, rows: [Size]) -> Listed? {
-  finding = try Finding.of(sheet, @solution, rows)
+pub fn Fit.listed(self, sheet: Sheet, scope: Scope?) -> Listed? {
+  finding = try Finding.of(sheet, @solution, scope)
   Listed { relation: @relation, finding, examples: evidence.spread(@tally.supporting, 64) }
 }

@@ -69,7 +69,7 @@ fn follows_in_row(
   row: Size,
 ) -> Bool {
   for listed in splits {
-    scope = listed.scope else panic("a split has a scope")
+    scope = listed.finding.scope else panic("a split has a scope")
     if not scope.has(row) { continue }
     known.add(listed.relation)
 

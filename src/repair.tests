@@ -92,5 +92,5 @@ test "a repaired formula isn't confirmed by the rows that produced either of its
   [0, 2, 3, substitute, mended] = longer.sample else panic("a row of the first sample is lost")
   expect substitute > 3 and rare(substitute, 40, 9) == 0 and rare(mended, 40, 9) > 0
   fit = judge.fit(sheet, longer, sheet.all_rows(), Settings {}) else panic("nothing breaks it")
-  expect fit.listed(sheet, sheet.all_rows())?.finding.confirming == 199 - 5
+  expect fit.listed(sheet, scope: none)?.finding.confirming == 199 - 5
 }

@@ -39,9 +39,9 @@ fn describe(sheet: Sheet, entries: [Entry], at: Int, rows_to_show: Size) -> List
   entry = entries[at]
   finding = entry.listed.finding
   var lines: List<Text> = ["{at + 1}. {entry.equation(sheet)}", "   {counts(finding)}"]
-  if entry.listed.scope is some(scope) {
-    support = scope.support_elsewhere.with_commas()
-    breaks = scope.breaks_elsewhere.with_commas()
+  if finding.scope is not none {
+    support = finding.support_elsewhere.with_commas()
+    breaks = finding.breaks_elsewhere.with_commas()
     lines.push("   In the rest of the file, supported by {support} and broken by {breaks}.")
   }
 

@@ -27,7 +27,19 @@ pub fn Cell.of(take units: big.Integer) -> Cell {
 
 pub fn Sheet.cell(self, column: Size, row: Size) -> read Cell { @columns[column].cells[row] }
 
-pub fn Sheet.all_rows(self) -> List<Size> { List.filled_by(@lines.size, row => Size(row)) }
+pub spec fn Sheet.every_row(self) -> [Size] { rows_below(@lines.size) }
+
+spec fn rows_below(count: Size) -> [Size] {
+  claim result.size == count and every at, row in result { row == at }
+
+  if count == 0 { [] } else { rows_below(count - 1) + [Size(count - 1)] }
+}
+
+pub fn Sheet.all_rows(self) -> List<Size> {
+  claim result == @every_row()
+
+  List.filled_by(@lines.size, row => Size(row))
+}
 
 pub fn Column.is_constant(self) -> Bool {
   first = @cells.first_where(cell => cell is not :blank) else return true

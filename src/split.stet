@@ -3,10 +3,11 @@ import ./category { Category }
 import ./equation
 import ./evidence
 import ./examine { Candidate, examine, in_order }
-import ./judge { Fit, Listed, Scope }
+import ./judge { Fit, Listed }
 import ./known { Known }
 import ./redundancy
 import ./relation { Relation }
+import ./scope { Scope }
 import ./search { Proposal }
 import ./settings { Settings }
 import ./sheet { Sheet }
@@ -62,7 +63,9 @@ fn Split.add_constants(edit self, subgroups: [Subgroup], whole: [Listed]) {
 
   // Until now, the constants have counted as known.
   @known = List.filled_by(subgroups.size, at => {
-    own = @listed.filter(each => each.scope?.groups.has(at) else false).map(each => each.relation)
+    own = @listed
+      .filter(each => each.finding.scope?.groups.has(at) else false)
+      .map(each => each.relation)
     Known.of(subgroup.holding_in(@sheet, @category.groups[at], whole) + own)
   })
 
@@ -106,39 +109,19 @@ fn Split.is_news(self, group: Size, relation: Relation, supporting: [Size]) -> B
 
 // Lists a formula once, for all the groups in which it holds and is news.
 fn Split.list(edit self, fit: Fit) {
-  var groups = List<Size>(), rows = List<Size>(), support_elsewhere = 0, breaks_elsewhere = 0
-  var support_failing = 0, breaks_failing = 0
+  var groups = List<Size>(), support_failing = 0, breaks_failing = 0
   for at, group in @category.groups {
     tally = fit.solution.formula.tally(@sheet, group.rows)
-    holds = evidence.is_tolerable(@sheet, fit.solution.formula, tally, @settings.tolerance)
-    if holds and @is_news(at, fit.relation, tally.supporting) {
-      groups.push(at)
-      rows.extend(group.rows)
-      continue
-    }
-
-    support_elsewhere += tally.supporting.size
-    breaks_elsewhere += tally.breaking.size
-    if not holds {
+    if not evidence.is_tolerable(@sheet, fit.solution.formula, tally, @settings.tolerance) {
       support_failing += tally.supporting.size
       breaks_failing += tally.breaking.size
+    } else if @is_news(at, fit.relation, tally.supporting) {
+      groups.push(at)
     }
   }
 
   if not evidence.stands_out(fit.tally, support_failing, breaks_failing) { return }
-  rows.sort()
-  listed = fit.listed(@sheet, rows) else return
+  listed = fit.listed(@sheet, Scope(@category, groups)) else return
   for at in groups { @known[at].add(fit.relation) }
-  labels = groups.map(at => @category.groups[at].label)
-  scope = Scope {
-    category: @category.name,
-    column: @category.column,
-    groups,
-    labels,
-    rows,
-    support_elsewhere,
-    breaks_elsewhere,
-  }
-
-  @listed.push(Listed { ..listed, scope })
+  @listed.push(listed)
 }
