@@ -4,6 +4,7 @@ import ./category { Category }
 import ./examine { Candidate, examine, in_order }
 import ./judge { Listed }
 import ./known { Known }
+import ./omission
 import ./pool { Pool }
 import ./search { Proposal }
 import ./settings { Settings }
@@ -12,6 +13,8 @@ import ./split
 import ./subgroup { Subgroup }
 
 pub fn discover(sheet: Sheet, categories: [Category], settings: Settings) -> List<Listed> {
+  claim omission.none_follows(sheet, result)
+
   pool = Pool(sheet, sheet.all_rows())
   var whole = List<Listed>()
   choose(sheet, search.propose(pool, settings), settings, edit whole)
@@ -19,7 +22,9 @@ pub fn discover(sheet: Sheet, categories: [Category], settings: Settings) -> Lis
 
   // A group's search can turn up a formula of the whole file that the first search missed.
   choose(sheet, screened_on(pool, subgroups.join([]), settings), settings, edit whole)
-  whole + choose_splits(sheet, categories, subgroups, whole, settings)
+  var listed = whole + choose_splits(sheet, categories, subgroups, whole, settings)
+  omission.omit_consequences(sheet, edit listed)
+  listed
 }
 
 // Adds the proposals that hold in the whole file, and don't follow from those listed before them.

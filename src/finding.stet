@@ -73,7 +73,7 @@ pub fn Finding.covers(self, row: Size) -> Bool {
 }
 
 // Returns the rows that are inside the scope, and then the others.
-fn divide(sheet: Sheet, scope: Scope?) -> (List<Size>, List<Size>) {
+pub fn divide(sheet: Sheet, scope: Scope?) -> (List<Size>, List<Size>) {
   claim result.0 == sheet.every_row().filter(row => is_inside(scope, row))
   claim result.1 == sheet.every_row().filter(row => not is_inside(scope, row))
 
