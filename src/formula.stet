@@ -63,7 +63,7 @@ pub spec fn cell_at(sheet: Sheet, column: Size, row: Size) -> Cell {
 }
 
 // `true_verdict` rules out blanks before it asks for any value.
-spec fn true_units(cell: Cell) -> Int {
+pub spec fn true_units(cell: Cell) -> Int {
   match cell {
     :blank => 0
     :small(units) => units

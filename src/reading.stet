@@ -3,7 +3,8 @@ import csv
 import printf
 import ./category { max_labels }
 import ./field
-import ./sheet { Column, Labels, Sheet }
+import ./formula { true_units }
+import ./sheet { Cell, Column, Labels, Sheet }
 
 pub data Options {
   has_decimal_comma: Bool = false,
@@ -114,7 +115,18 @@ fn with_point(cell: Str, options: Options, visit: fn(Str)) {
   visit(cell.split(',').map(part => part.replace(".", ",")).join("."))
 }
 
+// Says that a cell holds exactly the number in its text, or is blank if there isn't one.
+spec fn is_read_from(cell: Cell, text: Str, places: Size) -> Bool {
+  number = field.number_in(text) else return cell is :blank
+  cell is not :blank and number.is_units(true_units(cell), places)
+}
+
 fn add_cell(edit column: Column, cell: Str) {
+  claim column.places == old column.places
+  claim column.cells.last() is some(added)
+    and column.cells == old column.cells + [added]
+    and is_read_from(added, cell, column.places)
+
   match field.parse(cell) {
     :blank => column.cells.push(:blank)
     :number(number) => column.cells.push(field.to_cell(number, column.places))

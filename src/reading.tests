@@ -1,5 +1,4 @@
 import big
-import ./sheet { Cell }
 
 fn read(text: Str) -> Sheet { read_sheet(copy text.bytes) }
 

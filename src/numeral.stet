@@ -1,0 +1,41 @@
+// What the text of a decimal means. Only claims use this, both for cells and for the report.
+import big { power }
+
+// The number `digits` * 10^`scale`.
+pub spec data Numeral { digits: Int, scale: Int }
+
+// Returns the number that text such as -12.50e3 stands for, or none if it isn't a decimal.
+pub spec fn numeral_of(text: [u8]) -> Numeral? {
+  unsigned = if text.starts_with("-") or text.starts_with("+") { text[1..] } else { text }
+  mark = unsigned.find_where(byte => byte == 'e' or byte == 'E') else unsigned.size
+  exponent = if mark == unsigned.size { 0 } else { try parsed_int(unsigned[mark + 1..]) }
+  point = unsigned[..mark].find_where(byte => byte == '.') else mark
+  fraction = unsigned[min(point + 1, mark)..mark]
+  digits = unsigned[..point] + fraction
+  if digits.size == 0 or not are_digits(digits) { return none }
+  size = value_of_digits(digits, 10)
+  Numeral {
+    digits: if text.starts_with("-") { -size } else { size },
+    scale: exponent - fraction.size,
+  }
+}
+
+pub spec fn are_digits(text: [u8]) -> Bool {
+  every byte in text { '0' <= byte <= '9' }
+}
+
+// Says that the number is exactly this many units of 10^-places.
+pub spec fn Numeral.is_units(self, units: Int, places: Int) -> Bool {
+  places + @scale >= 0 and units == @digits * power(10, places + @scale)
+}
+
+pub proof fn trailing_zeros_multiply(digits: [u8], zeros: Size) {
+  claim value_of_digits(digits + repeated_byte('0', zeros), 10)
+    == value_of_digits(digits, 10) * power(10, zeros)
+
+  if zeros > 0 {
+    trailing_zeros_multiply(digits, zeros - 1)
+    prove (digits + repeated_byte('0', zeros))[..digits.size + zeros - 1]
+      == digits + repeated_byte('0', zeros - 1)
+  }
+}
