@@ -6,6 +6,8 @@ import ./field
 import ./formula { true_units }
 import ./sheet { Cell, Column, Labels, Sheet }
 
+const separators: List<csv.Separator> = [';', '\t', '|', ',']
+
 pub data Options {
   has_decimal_comma: Bool = false,
   categories: List<Text> = [],  // The columns that the user chose to split by, if any.
@@ -43,7 +45,7 @@ fn decode(take bytes: List<u8>) -> Text {
 }
 
 fn parse(text: Str, options: Options) -> Sheet {
-  separator = csv.guess_separator(text)
+  separator = separator_of(text, options)
   var header = csv.reader(text, separator)
   if not header.next() { fail Unreadable { message: "it's empty" } }
   names = column_names(header.row)
@@ -84,6 +86,24 @@ fn parse(text: Str, options: Options) -> Sheet {
   })
 
   Sheet { lines, columns: into_values(columns), other_names, labels: into_values(labels) }
+}
+
+// The library's guess allows for a title above the header, and doesn't know that we were told of
+// decimal commas. Either can make it split the numbers of a file that's separated by semicolons.
+fn separator_of(text: Str, options: Options) -> csv.Separator {
+  guess = csv.guess_separator(text)
+  may_be_in_numbers = options.has_decimal_comma and guess == ','
+  if not may_be_in_numbers and fits_first_row(text, guess) { return guess }
+  separators.first_where(each => fits_first_row(text, each)) else guess
+}
+
+// Says whether the separator splits the header, and gives the first row as many cells.
+fn fits_first_row(text: Str, separator: csv.Separator) -> Bool {
+  var reader = csv.reader(text, separator)
+  _ = reader.next() catch _ { return false }
+  width = reader.row.size
+  has_row = reader.next() catch _ { return false }
+  width > 1 and has_row and reader.row.size == width
 }
 
 fn into_values<T>(take map: Map<Int, T>) -> List<T> {

@@ -28,6 +28,34 @@ test "any decimal reads back as it was written" (units: Int, places: u8) {
   expect column.places == places and column.cells == [:small(units)]
 }
 
+type Shift = Int where -30 <= it <= 30
+
+// The proofs are about one cell. This checks that each one gets to its own row and column.
+test "each cell of a table keeps its value" (
+  rows: List<[(Int, Shift)?; 2]>,
+  has_decimal_comma: Bool,
+) {
+  point = if has_decimal_comma { "," } else { "." }
+  var text = "a;note;b\n0;x;0\n"
+  for row in rows {
+    cells =
+      row.map(cell => if cell is some((digits, shift)) { "{digits}{point}0e{shift}" } else { "" })
+    text.add("{cells[0]};\"x;\ny\";\"{cells[1]}\"\n")
+  }
+
+  columns = read_sheet(text.into_bytes(), Options { has_decimal_comma }).columns
+  expect columns.map(column => column.cells.size) == [rows.size + 1, rows.size + 1]
+  for at, column in columns {
+    for index, row in rows {
+      units = row[at].map(((digits, shift)) => {
+        big.Integer.from_int(10).pow(Size(column.places + shift)).mul_int(digits)
+      })
+
+      expect column.cells[index + 1] == (units.map(each => Cell.of(each)) else Cell.blank)
+    }
+  }
+}
+
 test "a missing value is a blank, and never a zero" {
   column = read("id,x\n1,0\n2,{each("", " ", "NA", "n/a", "NULL", "NaN", "-")}\n").columns[1]
   expect column.cells == [:small(0), :blank] and column.strays.is_empty()
@@ -54,6 +82,16 @@ test "the separator is found" {
 test "with a decimal comma, a point isn't misread" {
   table = read_sheet(copy "a;b\n1,5;1\n2;1\n1.500;1\n".bytes, Options { has_decimal_comma: true })
   expect table.columns[0].cells == [:small(15), :small(20), :blank]
+}
+
+test "a number isn't split at its decimal comma" {
+  text: Str = each(
+    "net, EUR;tax, EUR\n1,5;2,5\n1,5;2,5\n1,5;2,5\n",
+    "a;note;b\n1,5;\"x\ny\";\"2,5\"\n1,5;\"x\ny\";\"2,5\"\n1,5;\"x\ny\";\"2,5\"\n",
+    "a;b,c\n\"1,5\",\"2,5\"\n\"1,5\",\"2,5\"\n\"1,5\",\"2,5\"\n",
+  )
+  columns = read_sheet(copy text.bytes, Options { has_decimal_comma: true }).columns
+  expect columns.map(column => column.cells[0]) == [:small(15), :small(25)]
 }
 
 test "names are distinct and safe to print" {
