@@ -1,11 +1,18 @@
 // Exact fractions of any size, for the coefficients and values that the report shows.
-import big { Integer }
+import big { Integer, power }
+import ./numeral { Ratio, stands_for }
 
-// It's always in lowest terms, with a positive denominator.
+// It's always in lowest terms.
 pub type Fraction { numerator: Integer, denominator: Integer }
+  claim @denominator.value() > 0
+
+pub spec fn Fraction.value(self) -> Ratio {
+  Ratio { top: @numerator.value(), bottom: @denominator.value() }
+}
 
 pub fn Fraction.new(numerator: Integer, denominator: Integer) -> Fraction {
   require not denominator.is_zero()
+  claim result.value().equals(Ratio { top: numerator.value(), bottom: denominator.value() })
 
   divisor = gcd(numerator, denominator).mul_int(denominator.sign())
   Fraction { numerator: quotient(numerator, divisor), denominator: quotient(denominator, divisor) }
@@ -30,22 +37,42 @@ pub fn Fraction.places(self) -> Size? {
 
 // Returns a decimal if one is exact, and otherwise a ratio such as 1/3. Nothing is ever rounded.
 pub fn Fraction.text(self) -> Text {
-  places = @places() else return "{@numerator}/{@denominator}"
-  if places == 0 { return "{@numerator}" }
+  claim stands_for(result, @value())
 
-  units = quotient(@numerator.abs().mul(power_of_ten(places)), @denominator)
-  digits = "{units}".pad_start(places + 1, '0')
+  places = @places() else {
+    proof numeral.ratio_reads_back(@value())
+    return "{@numerator.decimal()}/{@denominator.decimal()}"
+  }
+
+  units = quotient(@numerator.mul(power_of_ten(places)), @denominator)
+  decimal_text(units, places)
+}
+
+fn decimal_text(units: Integer, places: Size) -> Text {
+  claim numeral.ratio_of(result) == some(Ratio { top: units.value(), bottom: power(10, places) })
+
+  unpadded = units.magnitude.decimal()
+  zeros = max(places + 1 - unpadded.size, 0)
+  digits = "0".repeat(zeros) + unpadded
+  proof numeral.padded_reads_back(units.magnitude.value(), zeros)
+  prove digits.bytes == repeated_byte('0', zeros) + decimal(units.magnitude.value())
   point = digits.size - places
-  "{if @is_negative() { "-" } else { "" }}{digits[..point]}.{digits[point..]}"
+  sign = if units.negative { "-" } else { "" }
+  text = if places == 0 { "{sign}{digits}" } else { "{sign}{digits[..point]}.{digits[point..]}" }
+  proof numeral.decimal_reads_back(text, units.negative, digits, places)
+  text
 }
 
 pub fn power_of_ten(exponent: Size) -> Integer { Integer.from_int(10).pow(exponent) }
 
 pub fn gcd(a: Integer, b: Integer) -> Integer { a.magnitude.gcd(b.magnitude).to_integer() }
 
-// Divides a number by one of its factors.
+// Divides a number by one of its factors. The library's gcd isn't proved, so this checks it.
 pub fn quotient(number: Integer, factor: Integer) -> Integer {
+  claim factor.value() != 0 and result.value() * factor.value() == number.value()
+
   division = number.div_rem_floor(factor) else panic("a factor isn't zero")
+  if not division.remainder.is_zero() { panic("a factor leaves no remainder") }
   division.quotient
 }
 

@@ -1,4 +1,6 @@
 // What the text of a decimal means. Only claims use this, both for cells and for the report.
+part proofs/numeral
+
 import big { power }
 
 // The number `digits` * 10^`scale`.
@@ -29,13 +31,25 @@ pub spec fn Numeral.is_units(self, units: Int, places: Int) -> Bool {
   places + @scale >= 0 and units == @digits * power(10, places + @scale)
 }
 
-pub proof fn trailing_zeros_multiply(digits: [u8], zeros: Size) {
-  claim value_of_digits(digits + repeated_byte('0', zeros), 10)
-    == value_of_digits(digits, 10) * power(10, zeros)
+// The number `top` / `bottom`.
+pub spec data Ratio { top: Int, bottom: Int }
 
-  if zeros > 0 {
-    trailing_zeros_multiply(digits, zeros - 1)
-    prove (digits + repeated_byte('0', zeros))[..digits.size + zeros - 1]
-      == digits + repeated_byte('0', zeros - 1)
+pub spec fn Ratio.equals(self, other: Ratio) -> Bool {
+  @bottom != 0 and other.bottom != 0 and @top * other.bottom == other.top * @bottom
+}
+
+// Reads a number of the report, which is either a ratio such as -5/9 or a plain decimal.
+pub spec fn ratio_of(text: [u8]) -> Ratio? {
+  opaque
+  if text.find_where(byte => byte == '/') is some(slash) {
+    return Ratio { top: try parsed_int(text[..slash]), bottom: try parsed_int(text[slash + 1..]) }
   }
+
+  number = try numeral_of(text)
+  if number.scale > 0 { return none }
+  Ratio { top: number.digits, bottom: power(10, -number.scale) }
+}
+
+pub spec fn stands_for(text: [u8], number: Ratio) -> Bool {
+  ratio_of(text) is some(read) and read.equals(number)
 }

@@ -1,0 +1,80 @@
+part of numeral
+
+pub proof fn trailing_zeros_multiply(digits: [u8], zeros: Size) {
+  claim value_of_digits(digits + repeated_byte('0', zeros), 10)
+    == value_of_digits(digits, 10) * power(10, zeros)
+
+  if zeros > 0 {
+    trailing_zeros_multiply(digits, zeros - 1)
+    prove (digits + repeated_byte('0', zeros))[..digits.size + zeros - 1]
+      == digits + repeated_byte('0', zeros - 1)
+  }
+}
+
+proof fn leading_zeros_add_nothing(digits: [u8], zeros: Size) {
+  claim value_of_digits(repeated_byte('0', zeros) + digits, 10) == value_of_digits(digits, 10)
+
+  if digits.size == 0 {
+    trailing_zeros_multiply([], zeros)
+  } else {
+    leading_zeros_add_nothing(digits[..digits.size - 1], zeros)
+    prove (repeated_byte('0', zeros) + digits)[..zeros + digits.size - 1]
+      == repeated_byte('0', zeros) + digits[..digits.size - 1]
+  }
+}
+
+proof fn digits_read_back(number: Int) {
+  require number >= 0
+  claim decimal(number).size > 0
+    and are_digits(decimal(number))
+    and value_of_digits(decimal(number), 10) == number
+
+  decimal_back(number)
+}
+
+pub proof fn padded_reads_back(number: Int, zeros: Size) {
+  require number >= 0
+
+  spec digits = repeated_byte('0', zeros) + decimal(number)
+  claim are_digits(digits) and value_of_digits(digits, 10) == number
+
+  digits_read_back(number)
+  leading_zeros_add_nothing(decimal(number), zeros)
+}
+
+pub proof fn decimal_reads_back(text: [u8], is_negative: Bool, digits: [u8], places: Size) {
+  require are_digits(digits), places < digits.size
+
+  spec point = digits.size - places
+  spec unsigned = if places == 0 { digits } else { digits[..point] + "." + digits[point..] }
+
+  require text == if is_negative { "-" + unsigned } else { unsigned }
+
+  spec size = value_of_digits(digits, 10)
+  spec top = if is_negative { -size } else { size }
+  claim ratio_of(text) == some(Ratio { top, bottom: power(10, places) })
+
+  prove every byte in unsigned { byte == '.' or '0' <= byte <= '9' }
+  prove text.find_where(byte => byte == '/') is none
+  prove text.starts_with("-") == is_negative and not text.starts_with("+")
+  prove if is_negative { text[1..] == unsigned }
+  prove unsigned.find_where(byte => byte == 'e' or byte == 'E') is none
+  prove unsigned[..unsigned.size] == unsigned
+  prove (unsigned.find_where(byte => byte == '.') else unsigned.size) == point
+  prove unsigned[..point] + unsigned[min(point + 1, unsigned.size)..unsigned.size] == digits
+  prove numeral_of(text) == some(Numeral { digits: top, scale: -places })
+}
+
+pub proof fn ratio_reads_back(ratio: Ratio) {
+  require ratio.bottom > 0
+
+  spec top = signed_decimal(ratio.top)
+  spec text = top + "/" + signed_decimal(ratio.bottom)
+  claim ratio_of(text) == some(ratio)
+
+  digits_read_back(ratio.top.abs())
+  int_reads_back(ratio.top, 0)
+  int_reads_back(ratio.bottom, 0)
+  prove text.find_where(byte => byte == '/') == some(top.size)
+  prove text[..top.size] == top and text[top.size + 1..] == signed_decimal(ratio.bottom)
+}
