@@ -1,5 +1,5 @@
 // The columns that the rows can be split by.
-import ./equation
+import ./rearrange
 import ./sheet { Cell, Labels, Sheet }
 
 // Unless the user names it, a column with more values than this isn't taken for a category.
@@ -58,7 +58,7 @@ fn of_numbers(sheet: Sheet, column: Size, max_groups: Int) -> Category? {
   }
 
   var groups = rows_by_cell.map((_, rows) => {
-    Group { label: equation.recorded(sheet, column, rows[0])?.text() else "", rows }
+    Group { label: rearrange.recorded(sheet, column, rows[0])?.text() else "", rows }
   })
 
   groups.sort_by(group => group.label.to_float() else F64.infinity())

@@ -7,8 +7,13 @@ import ./sheet { Sheet }
 pub data Entry { listed: Listed, target: Size }
 
 pub fn arrange(sheet: Sheet, listed: [Listed]) -> List<Entry> {
+  claim is_permutation(result.map(entry => entry.listed), listed)
+
   var entries = List<Entry>()
-  for each in listed.sorted_by(one => turn(one)) {
+  in_turn = listed.sorted_by(one => turn(one))
+  for at, each in in_turn {
+    invariant entries.map(entry => entry.listed) == in_turn[..at]
+
     var taken = List<Size>()
     for entry in entries {
       if entry.overlaps(sheet, each) { taken.push(entry.target) }
@@ -53,6 +58,8 @@ pub fn Entry.accounts_for(self, sheet: Sheet, row: Size) -> Bool {
 }
 
 pub fn Entry.equation(self, sheet: Sheet) -> Text {
+  claim result.starts_with(equation.text(sheet, @listed.finding.formula, @target))
+
   text = equation.text(sheet, @listed.finding.formula, @target)
   scope = @listed.finding.scope else return text
   labels = scope.labels.map(label => shown_label(label))

@@ -1,11 +1,7 @@
-// Rearranges a formula so that one column, its target, stands alone on the left.
-import big { Integer }
-import ./formula { Formula, Part, Term }
-import ./fraction { Fraction, power_of_ten }
+// Writes a formula so that one column, its target, stands alone on the left.
+import ./formula { Formula, Term }
+import ./rearrange { Addend, right_side }
 import ./sheet { Sheet }
-
-// A term on the right, with its coefficient for the numbers as the file writes them.
-data Addend { coefficient: Fraction, term: Term }
 
 // Returns the columns that a formula with these terms can be solved for. A column that's also in
 // one of the products would be on both sides.
@@ -23,9 +19,8 @@ pub fn possible_targets(terms: [Term]) -> List<Size> {
 pub fn choose_target(sheet: Sheet, formula: Formula, taken: [Size]) -> Size {
   best = possible_targets(formula.terms()).min_by(target => {
     addends = right_side(sheet, formula, target)
-    has_ratio = addends.any(addend => addend.coefficient.places() is none)
-    subtracted =
-      addends.count(addend => addend.coefficient.is_negative() and addend.term != :constant)
+    has_ratio = addends.any(addend => addend.number.has('/'))
+    subtracted = addends.count(addend => addend.is_negative and addend.term != :constant)
     (taken.has(target), has_ratio, subtracted, -target)
   })
 
@@ -34,65 +29,73 @@ pub fn choose_target(sheet: Sheet, formula: Formula, taken: [Size]) -> Size {
 
 // Returns text such as "total = price * quantity + 4.95".
 pub fn text(sheet: Sheet, formula: Formula, target: Size) -> Text {
+  claim result == spelled(quoted_names(sheet), target, right_side(sheet, formula, target))
+
+  lay_out(quoted_names(sheet), target, right_side(sheet, formula, target))
+}
+
+spec fn spelled(names: [Text], target: Size, addends: [Addend]) -> [u8] {
+  name_at(names, target)
+    + " = "
+    + if addends.is_empty() { "0".bytes } else { spelled_sum(names, addends) }
+}
+
+spec fn spelled_sum(names: [Text], addends: [Addend]) -> [u8] {
+  last = addends.last() else return []
+  product = spelled_product(names, last)
+  if addends.size == 1 {
+    return if last.is_negative { "-" + product } else { product }
+  }
+
+  earlier = spelled_sum(names, addends[..addends.size - 1])
+  if last.is_negative { earlier + " - " + product } else { earlier + " + " + product }
+}
+
+spec fn spelled_product(names: [Text], addend: Addend) -> [u8] {
+  multiplier: [u8] = if addend.number == "1" { [] } else { addend.number.bytes + " * " }
+  match addend.term {
+    :constant => addend.number.bytes
+    :column(column) => multiplier + name_at(names, column)
+    :product(left, right) => multiplier + name_at(names, left) + " * " + name_at(names, right)
+  }
+}
+
+spec fn name_at(names: [Text], column: Size) -> [u8] {
+  if column < names.size { names[column].bytes } else { [] }
+}
+
+fn lay_out(names: [Text], target: Size, addends: [Addend]) -> Text {
+  claim result == spelled(names, target, addends)
+
+  if addends.is_empty() { return "{names[target]} = 0" }
   var right = ""
-  for addend in right_side(sheet, formula, target) {
-    is_negative = addend.coefficient.is_negative()
-    if not right.is_empty() {
-      right.add(if is_negative { " - " } else { " + " })
-    } else if is_negative {
+  for at, addend in addends {
+    invariant right == spelled_sum(names, addends[..at])
+
+    if at > 0 {
+      right.add(if addend.is_negative { " - " } else { " + " })
+    } else if addend.is_negative {
       right.add("-")
     }
 
-    size = addend.coefficient.abs()
-    var factors = addend.term.columns().map(column => quoted(sheet.columns[column].name))
-    if factors.is_empty() or not size.is_one() { factors.insert(0, size.text()) }
-    right.add(factors.join(" * "))
+    right.add(product_text(names, addend))
   }
 
-  "{quoted(sheet.columns[target].name)} = {if right.is_empty() { "0" } else { right }}"
+  "{names[target]} = {right}"
 }
+
+fn product_text(names: [Text], addend: Addend) -> Text {
+  claim result == spelled_product(names, addend)
+
+  var factors: List<Text> = addend.term.columns().map(column => names[column])
+  if factors.is_empty() or addend.number != "1" { factors.insert(0, addend.number) }
+  factors.join(" * ")
+}
+
+fn quoted_names(sheet: Sheet) -> List<Text> { sheet.columns.map(column => quoted(column.name)) }
 
 // Puts brackets around a name that could be mistaken for arithmetic.
 pub fn quoted(name: Str) -> Text {
   is_word = name.bytes.all(byte => byte.is_letter() or byte.is_digit() or byte == '_' or byte > 127)
   if is_word and name.get(0) is some(first) and not first.is_digit() { name } else { "[{name}]" }
-}
-
-// Returns the number in a cell, or none if it's blank.
-pub fn recorded(sheet: Sheet, column: Size, row: Size) -> Fraction? {
-  units = try Term.column(column).exact_value(sheet, row)
-  Fraction(units, power_of_ten(sheet.columns[column].places))
-}
-
-// Returns the number that the target would have to hold for the row to support the formula.
-pub fn expected(sheet: Sheet, formula: Formula, target: Size, row: Size) -> Fraction? {
-  others = Formula { parts: formula.parts.filter(part => part.term != :column(target)) }
-  sum = try others.exact_sum(sheet, row)
-  Fraction(sum.neg(), written_weight(sheet, target_part(formula, target)))
-}
-
-fn right_side(sheet: Sheet, formula: Formula, target: Size) -> List<Addend> {
-  divisor = written_weight(sheet, target_part(formula, target))
-  addends = formula.parts.filter(part => part.term != :column(target)).map(part => {
-    Addend { coefficient: Fraction(written_weight(sheet, part).neg(), divisor), term: part.term }
-  })
-
-  // The constant goes last, unless that would begin with a minus sign, as in `-x + 100`.
-  adds_a_column =
-    addends.any(addend => addend.term != :constant and not addend.coefficient.is_negative())
-  addends.sorted_by(addend => {
-    goes_last = addend.term == :constant and adds_a_column
-    (goes_last, addend.coefficient.is_negative(), -addend.term.columns().size)
-  })
-}
-
-fn target_part(formula: Formula, target: Size) -> Part {
-  formula.parts.first_where(part => part.term == :column(target))
-    else panic("a target is one of its formula's terms")
-}
-
-// A part's weight is for units. This is its weight for the numbers as they're written.
-fn written_weight(sheet: Sheet, part: Part) -> Integer {
-  places = part.term.columns().sum(column => sheet.columns[column].places)
-  part.weight.mul(power_of_ten(Size(places)))
 }

@@ -1,4 +1,5 @@
 import ./examples { formula_of, sheet_of }
+import ./rearrange { expected, recorded }
 
 fn shown(csv: Str, parts: [(Int, Term)], taken: [Size] = []) -> Text {
   sheet = sheet_of(csv)

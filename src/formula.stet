@@ -80,7 +80,7 @@ pub spec fn true_value(sheet: Sheet, term: Term, row: Size) -> Int {
   }
 }
 
-spec fn true_sum(sheet: Sheet, parts: [Part], row: Size) -> Int {
+pub spec fn true_sum(sheet: Sheet, parts: [Part], row: Size) -> Int {
   parts.sum(part => part.weight.value() * true_value(sheet, part.term, row))
 }
 

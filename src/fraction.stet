@@ -20,7 +20,6 @@ pub fn Fraction.new(numerator: Integer, denominator: Integer) -> Fraction {
 
 pub fn Fraction.is_negative(self) -> Bool { @numerator.negative }
 pub fn Fraction.abs(self) -> Fraction { Fraction { ..self, numerator: @numerator.abs() } }
-pub fn Fraction.is_one(self) -> Bool { @numerator == @denominator }
 
 // Returns how many decimal places write the fraction exactly, or none if its digits never end.
 pub fn Fraction.places(self) -> Size? {

@@ -38,6 +38,14 @@ pub spec fn Ratio.equals(self, other: Ratio) -> Bool {
   @bottom != 0 and other.bottom != 0 and @top * other.bottom == other.top * @bottom
 }
 
+pub spec fn Ratio.plus(self, other: Ratio) -> Ratio {
+  Ratio { top: @top * other.bottom + other.top * @bottom, bottom: @bottom * other.bottom }
+}
+
+pub spec fn Ratio.times(self, other: Ratio) -> Ratio {
+  Ratio { top: @top * other.top, bottom: @bottom * other.bottom }
+}
+
 // Reads a number of the report, which is either a ratio such as -5/9 or a plain decimal.
 pub spec fn ratio_of(text: [u8]) -> Ratio? {
   opaque

@@ -4,6 +4,7 @@ import ./judge { Listed }
 import ./entries { Entry, arrange }
 import ./equation
 import ./finding { Finding }
+import ./rearrange
 import ./sheet { Sheet }
 
 pub fn write(sheet: Sheet, categories: [Category], listed: [Listed], rows_to_show: Size) -> Text {
@@ -78,8 +79,9 @@ fn counts(finding: Finding) -> Text {
 
 fn breaking_row(sheet: Sheet, entry: Entry, row: Size) -> Text {
   formula = entry.listed.finding.formula
-  recorded = equation.recorded(sheet, entry.target, row) else panic("a break has no blank")
-  expected = equation.expected(sheet, formula, entry.target, row) else panic("a break has no blank")
+  recorded = rearrange.recorded(sheet, entry.target, row) else panic("a break has no blank")
+  expected =
+    rearrange.expected(sheet, formula, entry.target, row) else panic("a break has no blank")
   name = equation.quoted(sheet.columns[entry.target].name)
   "line {sheet.lines[row]}: {name} is {recorded.text()}, but the formula gives {expected.text()}"
 }

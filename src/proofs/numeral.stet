@@ -78,3 +78,28 @@ pub proof fn ratio_reads_back(ratio: Ratio) {
   prove text.find_where(byte => byte == '/') == some(top.size)
   prove text[..top.size] == top and text[top.size + 1..] == signed_decimal(ratio.bottom)
 }
+
+pub proof fn equals_is_transitive(a: Ratio, b: Ratio, c: Ratio) {
+  require a.equals(b)
+  claim a.equals(c) == b.equals(c)
+}
+
+pub proof fn sums_agree(a: Ratio, b: Ratio, a_top: Int, b_top: Int, bottom: Int) {
+  require a.equals(Ratio { top: a_top, bottom }), b.equals(Ratio { top: b_top, bottom })
+  claim a.plus(b).equals(Ratio { top: a_top + b_top, bottom })
+}
+
+pub proof fn unit_cancels(coefficient: Ratio, value: Ratio, weight: Int, divisor: Int) {
+  require value.bottom > 0,
+    coefficient.equals(Ratio { top: weight * value.bottom, bottom: divisor })
+  claim coefficient.times(value).equals(Ratio { top: weight * value.top, bottom: divisor })
+}
+
+pub proof fn solves_if_sum_is_zero(value: Ratio, weight: Int, rest: Int) {
+  require value.bottom > 0, weight != 0
+  claim Ratio { top: -rest, bottom: weight * value.bottom }.equals(value)
+    == (rest + weight * value.top == 0)
+
+  prove (-rest * value.bottom == value.top * (weight * value.bottom))
+    == ((rest + weight * value.top) * value.bottom == 0)
+}
