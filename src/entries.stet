@@ -66,8 +66,18 @@ pub fn Entry.equation(self, sheet: Sheet) -> Text {
   "{text} where {equation.quoted(scope.category)} is {labels.join(" or ")}"
 }
 
+// No two labels look the same, and no label looks like two.
 fn shown_label(label: Str) -> Text {
   if label.is_empty() { return "blank" }
-  safe = printf.replace_control_chars(label)
-  if safe == "blank" or safe.has(' ') { "\"{safe}\"" } else { safe }
+  is_plain = label.chars.all(char => char != ' ' and char != '"' and not is_hidden(char))
+  if is_plain and label != "blank" { return label }
+  var escaped = ""
+  for char in label.chars {
+    if char is '"' | '\\' { escaped.push('\\') }
+    if is_hidden(char) { escaped.add("\\u{Int(char).hex(4)}") } else { escaped.push_char(char) }
+  }
+
+  "\"{escaped}\""
 }
+
+fn is_hidden(char: Char) -> Bool { printf.replace_control_chars("{char}") != "{char}" }

@@ -97,5 +97,6 @@ fn quoted_names(sheet: Sheet) -> List<Text> { sheet.columns.map(column => quoted
 // Puts brackets around a name that could be mistaken for arithmetic.
 pub fn quoted(name: Str) -> Text {
   is_word = name.bytes.all(byte => byte.is_letter() or byte.is_digit() or byte == '_' or byte > 127)
-  if is_word and name.get(0) is some(first) and not first.is_digit() { name } else { "[{name}]" }
+  if is_word and name.get(0) is some(first) and not first.is_digit() { return name }
+  "[{name.replace("]", "]]")}]"
 }

@@ -44,3 +44,7 @@ test "a row's recorded and expected values are exact" {
   expect expected(sheet, formula, 1, 0)?.text() == "2.1"
   expect expected(sheet, formula, 1, 1) is none
 }
+
+test "a name can't pass for a sum of two columns" {
+  expect shown("a] + [b,c\n1,1\n", [(1, :column(0)), (-1, :column(1))]) == "c = [a]] + [b]"
+}

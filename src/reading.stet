@@ -159,9 +159,16 @@ fn add_cell(edit column: Column, cell: Str) {
 
 // Returns names that are safe to print. One that's empty or repeated gets its column's number.
 fn column_names(header: [Text]) -> List<Text> {
-  names = header.map(name => printf.replace_control_chars(name.trim()))
-  List.filled_by(names.size, at => {
-    is_unclear = names[at].is_empty() or names.count(name => name == names[at]) > 1
-    if is_unclear { "{names[at]}#{at + 1}" } else { names[at] }
-  })
+  plain = header.map(name => printf.replace_control_chars(name.trim()))
+  var names = copy plain
+  loop {
+    // A name with its number may be another column's, as in `a,a,a#1`.
+    next = List.filled_by(names.size, at => {
+      is_unclear = names[at].is_empty() or names.count(name => name == names[at]) > 1
+      if is_unclear { "{plain[at]}#{at + 1}" } else { names[at] }
+    })
+
+    if next == names { return names }
+    names = next
+  }
 }

@@ -104,3 +104,9 @@ expect read("") fails Unreadable { message: "it's empty" }
 expect read("a,b\n1,2\n3\n") fails Unreadable { message: "line 3 has 1 cell, but the header has 2" }
 expect read("a,b\n\"1,2\n") fails Unreadable { .. }
 expect read("a\u{0},\u{0}") fails Unreadable { .. }
+
+test "no two columns get the same name" {
+  choices = ["a", "a#1", "a#2", "a#1#3", "", "#1"]
+  header = List.filled_by(4, _ => choices[each(0..6)]).join(",")
+  expect Set.of(read("{header}\n1,2,3,4\n").columns.map(column => column.name)).size == 4
+}

@@ -7,24 +7,50 @@ A row maps each column's name to the text of its cell. A sum maps each term to i
 `2 * a * b - c` is {("a", "b"): 2, ("c",): -1}.
 """
 import csv
+import json
 import os
 import re
 import subprocess
 from fractions import Fraction
 
+# A name in brackets, a label in quotes, or anything else between spaces.
+WORD = r"""(?:-?\[(?:[^]]|]])*]|"(?:[^"\\]|\\.)*"|[^ \n]+)"""
 
-def parse_sum(text):
-    terms = {}
-    for term in text.replace(" - ", " + -").split(" + "):
-        weight, names = Fraction(-1 if term.startswith("-") else 1), []
-        for factor in term.lstrip("-").split(" * "):
-            if factor[0].isdigit():
-                weight *= Fraction(factor)
-            else:
-                names.append(factor)
-        assert tuple(sorted(names)) not in terms, text
-        terms[tuple(sorted(names))] = weight
-    return terms
+
+def parse_name(word):
+    assert re.fullmatch(r"(?!\d)\w+|\[.*]", word), word
+    return word[1:-1].replace("]]", "]") if word.startswith("[") else word
+
+
+def parse_label(word):
+    return "" if word == "blank" else json.loads(word) if word.startswith('"') else label_of(word)
+
+
+def parse_sum(words):
+    """Takes operators and factors in turn, as in ["+", "2", "*", "a"]."""
+    addends = []
+    for operator, factor in zip(words[::2], words[1::2]):
+        names, weight = addends.pop() if operator == "*" else ((), {"+": 1, "-": -1}[operator])
+        if factor.startswith("-"):
+            weight, factor = -weight, factor[1:]
+        if factor[0].isdigit():
+            weight *= Fraction(factor)
+        else:
+            names = tuple(sorted([*names, parse_name(factor)]))
+        addends.append((names, weight))
+    assert len(dict(addends)) == len(addends), words
+    return dict(addends)
+
+
+def parse_title(title):
+    """Returns the target, the sum, the category and the labels of `y = 2 * x where c is a or b`."""
+    words, category, labels = re.findall(WORD, title), None, []
+    if "where" in words[1::2]:
+        at = 2 * words[1::2].index("where") + 1
+        category, labels = parse_name(words[at + 1]), list(map(parse_label, words[at + 3 :: 2]))
+        words = words[:at]
+    assert words[1] == "=", title
+    return parse_name(words[0]), parse_sum(["+", *words[2:]]), category, labels
 
 
 def evaluate(terms, row):
@@ -50,14 +76,10 @@ class Entry:
     def __init__(self, text, rows):
         self.text = text
         self.title = text.splitlines()[0].split(". ", 1)[1]
-        equation, _, condition = self.title.partition(" where ")
-        target, right = equation.split(" = ")
-        terms = parse_sum(right)
+        target, terms, category, labels = parse_title(self.title)
         assert all(target not in names for names in terms), text
         self.zero_sum = {**terms, (target,): Fraction(-1)}
         needed = {target}.union(*terms)
-        category, _, labels = condition.partition(" is ")
-        labels = ["" if label == "blank" else label_of(label) for label in labels.split(" or ")]
 
         self.scope, self.supporting, self.breaking = set(), set(), {}
         for line, row in enumerate(rows, start=2):
@@ -69,7 +91,7 @@ class Entry:
             if recorded == expected:
                 self.supporting.add(line)
             else:
-                self.breaking[line] = (line, recorded, expected)
+                self.breaking[line] = (line, target, recorded, expected)
 
     def printed(self, pattern):
         match = re.search(pattern.replace("#", r"([\d,]*\d)"), self.text)
@@ -87,8 +109,9 @@ class Entry:
         most_beyond = len(supporting & scope) - (len(self.zero_sum) - 1)
         assert 3 <= self.printed(r"\(# beyond") <= most_beyond, self.text
 
-        shown = re.findall(r"line (\d+): \w+ is (\S+), but the formula gives (\S+)", self.text)
-        shown = sorted((int(line), Fraction(a), Fraction(b)) for line, a, b in shown)
+        pattern = rf"line (\d+): ({WORD}) is (\S+), but the formula gives (\S+)"
+        found = re.findall(pattern, self.text)
+        shown = sorted((int(n), parse_name(name), Fraction(a), Fraction(b)) for n, name, a, b in found)
         assert shown == [self.breaking[line] for line in sorted(breaking & scope)], self.text
 
     def applies_to(self, lines):

@@ -116,6 +116,20 @@ def check_messy_table(rng):
     audit(rows, *rng.choice([[], [], ["--tolerance", "0"], ["--tolerance", "20"], ["--by", "plan"]]))
 
 
+def check_misleading_names():
+    rng, rows = random.Random(1), []
+    labels = ["", "blank", '"blank"', "a b", "c d", 'a b" or "c d', "or", "x\ty", "x\ny", "x\\u0009y"]
+    for at in range(200):
+        a, b, c = (rng.randint(1, 999) for _ in range(3))
+        row = {"1": a, "2": b, "1] + [2": c, "where": -c, "-a * b": (at % 10 + 2) * a + b}
+        rows.append({**{name: str(value) for name, value in row.items()}, "is": labels[at % 10]})
+
+    report, entries = audit(rows)
+    assert len(entries) == 1 + len(labels), report
+
+
+check_misleading_names()
+
 # With seed 612, the terms of a planted formula cancel, and leave a constant column.
 seeds = range(int(sys.argv[1]), int(sys.argv[2]) + 1) if sys.argv[1:] else [*range(1, 101), 612]
 for seed in seeds:
