@@ -25,3 +25,8 @@ test "a named column is a category however many values it has, and no other is" 
   expect categories(sheet, names).map(category => category.groups.size) == [60, 60]
   expect categories(sheet, ["nmae"]) fails UnknownColumn { name: "nmae" }
 }
+
+test "a category has at most 50 words, or 10 numbers" {
+  csv = table_of("w50,w51,n10,n11", 400, row => "w{row % 50},w{row % 51},{row % 10},{row % 11}")
+  expect categories(sheet_of(csv), []).map(category => category.name) == ["w50", "n10"]
+}

@@ -2,6 +2,8 @@
 import printf
 import ./judge { Listed }
 import ./equation
+import ./finding { is_inside }
+import ./formula { true_verdict }
 import ./sheet { Sheet }
 
 pub data Entry { listed: Listed, target: Size }
@@ -54,6 +56,11 @@ pub fn Entry.can_replace(self, other: Entry) -> Bool {
 }
 
 pub fn Entry.accounts_for(self, sheet: Sheet, row: Size) -> Bool {
+  // Neither a blank nor another group's formula excuses a mistake.
+  claim result
+    == (is_inside(@listed.finding.scope, row)
+      and true_verdict(sheet, @listed.finding.formula, row) == :supports)
+
   @listed.finding.covers(row) and @listed.finding.formula.verdict(sheet, row) == :supports
 }
 

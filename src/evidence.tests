@@ -31,3 +31,9 @@ test "a formula has to hold in most of the rows where a rare column matters" {
   expect not believes(1000, row => sum_line(row, if row < 20 { 5 } else { 0 }, Int(10 <= row < 20)))
   expect believes(1000, row => sum_line(row, if row < 20 { 5 } else { 0 }, Int(18 <= row < 20)))
 }
+
+test "a sum of two columns needs five different rows, however often they're repeated" {
+  different = each(4, 5)
+  expect believes(100, row => sum_line(row % different, (row % different).pow(2)))
+    == (different == 5)
+}

@@ -161,3 +161,11 @@ test "a decimal comma is read only when it's asked for" with scenarios {
     expect run_command("in.csv --decimal-comma").stdout.contains("1. y = 2 * x\n")
   })
 }
+
+test "--terms limits the length of a formula" with scenarios {
+  csv = table_of("a,b,c", 20, row => "{noise(row, 0)},{row},{noise(row, 0) + row}")
+  with_file(csv, () => {
+    expect run_command("in.csv --terms 1").stdout.ends_with("No formulas were found.\n")
+    expect run_command("in.csv --terms 2").stdout.contains("1. c = a + b\n")
+  })
+}

@@ -57,7 +57,9 @@ test "each cell of a table keeps its value" (
 }
 
 test "a missing value is a blank, and never a zero" {
-  column = read("id,x\n1,0\n2,{each("", " ", "NA", "n/a", "NULL", "NaN", "-")}\n").columns[1]
+  column = read(
+    "id,x\n1,0\n2,{each("", " ", "NA", "n/a", "NULL", "NaN", "-", "#N/A", "None", `\N`)}\n"
+  ).columns[1]
   expect column.cells == [:small(0), :blank] and column.strays.is_empty()
 }
 
@@ -68,6 +70,7 @@ test "text among numbers is a blank, and is noted" {
 
 test "a column that's mostly text, or empty, isn't numeric" {
   expect read("a,b,c\nx,1,\ny,2,\n3,3,\n").columns.map(column => column.name) == ["b"]
+  expect read("a,b\nx,1\n2,2\n").other_names == ["a"]
 }
 
 test "a row keeps the line that it starts on" {

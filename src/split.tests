@@ -110,3 +110,23 @@ test "a column that's a little rarer in one group still has its formulas there" 
   expect formulas_in(csv)
     == ["fee_tax = 0.2 * fee where region is r0", "fee_tax = 0.05 * fee where region is r1"]
 }
+
+test "what follows from two formulas isn't listed for a group in which both fail" {
+  csv = table_of("kind,a,b,c", 300, row => {
+    base = noise(row, Int(row < 12))
+    "k{Int(row < 12)},{noise(row, 0)},{base + 1},{2 * base}"
+  })
+
+  group = List.filled_by(12, row => row)
+  expect formulas_in(csv) == ["b = a + 1 except {group}", "c = 2 * a except {group}"]
+}
+
+test "a code's formulas aren't listed again with the code as a term" {
+  csv = table_of("kind,code,x,z,y", 120, row => {
+    (code, x, z) = (row % 4, noise(row, 0), noise(row, 1))
+    "k{code / 2},{code},{x},{z},{[x, x + 1, z, noise(row, 2)][code]}"
+  })
+
+  expect formulas_in(csv)
+    == ["y = x where code is 0", "y = x + 1 where code is 1", "y = z where code is 2"]
+}

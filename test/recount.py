@@ -1,5 +1,6 @@
 #!/usr/bin/env python3
 """Audits the reports on made-up exports of orders, whose formulas are known."""
+import os
 import random
 from decimal import Decimal
 
@@ -53,11 +54,21 @@ def make_row(rng, noise_columns):
     return {name: written(value) for name, value in row.items()}
 
 
+def run_on_one_core():
+    cores = os.sched_getaffinity(0)
+    os.sched_setaffinity(0, [min(cores)])
+    report = run()
+    os.sched_setaffinity(0, cores)
+    return report
+
+
 def check_export(seed, row_count, noise_columns):
     rng = random.Random(seed)
     rows = [make_row(rng, noise_columns) for _ in range(row_count)]
     report, entries = audit(rows)
     assert run() == report, "a second run gave another report"
+    if hasattr(os, "sched_setaffinity"):
+        assert run_on_one_core() == report, "one core gave another report"
 
     # The planted formulas are independent, so any other is either false or follows from them.
     titles = [entry.title for entry in entries]
