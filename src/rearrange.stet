@@ -65,11 +65,7 @@ pub fn right_side(sheet: Sheet, formula: Formula, target: Size) -> List<Addend> 
   divisor = written_weight(sheet, own)
   parts = in_reading_order(others, own)
   var addends = List<Addend>()
-  for at, part in parts {
-    invariant are_addends_for(sheet, addends, parts[..at], divisor.value())
-
-    addends.push(addend_for(sheet, part, divisor))
-  }
+  for part in parts { addends.push(addend_for(sheet, part, divisor)) }
 
   prove every row: Size {
     readers_verdict(sheet, target, addends, row) == true_verdict(sheet, formula, row)
@@ -158,8 +154,6 @@ pub fn expected(sheet: Sheet, formula: Formula, target: Size, row: Size) -> Frac
     if total(sheet, addends, row).equals(solved) {
       number.value().equals(total(sheet, addends, row))
     }
-  } by {
-    numeral.equals_is_transitive(number.value(), solved, total(sheet, addends, row))
   }
 
   number

@@ -3,10 +3,6 @@ part of independence
 pub proof fn fewer_premises(formula: Formula, premises: [Formula], fewer: [Formula]) {
   require not follows_linearly(formula, premises), every each in fewer { premises.has(each) }
   claim not follows_linearly(formula, fewer)
-
-  prove every combination: Combination { not derives(combination, formula, fewer) } by {
-    prove not derives(combination, formula, premises)
-  }
 }
 
 proof fn counterexample_refutes(formula: Formula, premises: [Formula], point: [Assignment]) {
@@ -46,7 +42,6 @@ proof fn combination_holds(multiples: [Multiple], point: [Assignment]) {
     earlier = multiples[..multiples.size - 1]
     combination_holds(earlier, point)
     one_more_multiple(earlier, last, point)
-    prove earlier + [last] == multiples
   }
 }
 

@@ -4,11 +4,7 @@ pub proof fn trailing_zeros_multiply(digits: [u8], zeros: Size) {
   claim value_of_digits(digits + repeated_byte('0', zeros), 10)
     == value_of_digits(digits, 10) * power(10, zeros)
 
-  if zeros > 0 {
-    trailing_zeros_multiply(digits, zeros - 1)
-    prove (digits + repeated_byte('0', zeros))[..digits.size + zeros - 1]
-      == digits + repeated_byte('0', zeros - 1)
-  }
+  if zeros > 0 { trailing_zeros_multiply(digits, zeros - 1) }
 }
 
 proof fn leading_zeros_add_nothing(digits: [u8], zeros: Size) {
@@ -18,18 +14,7 @@ proof fn leading_zeros_add_nothing(digits: [u8], zeros: Size) {
     trailing_zeros_multiply([], zeros)
   } else {
     leading_zeros_add_nothing(digits[..digits.size - 1], zeros)
-    prove (repeated_byte('0', zeros) + digits)[..zeros + digits.size - 1]
-      == repeated_byte('0', zeros) + digits[..digits.size - 1]
   }
-}
-
-proof fn digits_read_back(number: Int) {
-  require number >= 0
-  claim decimal(number).size > 0
-    and are_digits(decimal(number))
-    and value_of_digits(decimal(number), 10) == number
-
-  decimal_back(number)
 }
 
 pub proof fn padded_reads_back(number: Int, zeros: Size) {
@@ -38,7 +23,6 @@ pub proof fn padded_reads_back(number: Int, zeros: Size) {
   spec digits = repeated_byte('0', zeros) + decimal(number)
   claim are_digits(digits) and value_of_digits(digits, 10) == number
 
-  digits_read_back(number)
   leading_zeros_add_nothing(decimal(number), zeros)
 }
 
@@ -55,14 +39,7 @@ pub proof fn decimal_reads_back(text: [u8], is_negative: Bool, digits: [u8], pla
   claim ratio_of(text) == some(Ratio { top, bottom: power(10, places) })
 
   prove every byte in unsigned { byte == '.' or '0' <= byte <= '9' }
-  prove text.find_where(byte => byte == '/') is none
-  prove text.starts_with("-") == is_negative and not text.starts_with("+")
   prove if is_negative { text[1..] == unsigned }
-  prove unsigned.find_where(byte => byte == 'e' or byte == 'E') is none
-  prove unsigned[..unsigned.size] == unsigned
-  prove (unsigned.find_where(byte => byte == '.') else unsigned.size) == point
-  prove unsigned[..point] + unsigned[min(point + 1, unsigned.size)..unsigned.size] == digits
-  prove numeral_of(text) == some(Numeral { digits: top, scale: -places })
 }
 
 pub proof fn ratio_reads_back(ratio: Ratio) {
@@ -71,12 +48,6 @@ pub proof fn ratio_reads_back(ratio: Ratio) {
   spec top = signed_decimal(ratio.top)
   spec text = top + "/" + signed_decimal(ratio.bottom)
   claim ratio_of(text) == some(ratio)
-
-  digits_read_back(ratio.top.abs())
-  int_reads_back(ratio.top, 0)
-  int_reads_back(ratio.bottom, 0)
-  prove text.find_where(byte => byte == '/') == some(top.size)
-  prove text[..top.size] == top and text[top.size + 1..] == signed_decimal(ratio.bottom)
 }
 
 pub proof fn equals_is_transitive(a: Ratio, b: Ratio, c: Ratio) {
@@ -99,7 +70,4 @@ pub proof fn solves_if_sum_is_zero(value: Ratio, weight: Int, rest: Int) {
   require value.bottom > 0, weight != 0
   claim Ratio { top: -rest, bottom: weight * value.bottom }.equals(value)
     == (rest + weight * value.top == 0)
-
-  prove (-rest * value.bottom == value.top * (weight * value.bottom))
-    == ((rest + weight * value.top) * value.bottom == 0)
 }

@@ -35,8 +35,6 @@ proof fn totals_agree(sheet: Sheet, addends: [Addend], parts: [Part], divisor: I
     prove value.bottom == units_in_one(sheet, part.term)
       and value.top == true_value(sheet, part.term, row)
     numeral.unit_cancels(coefficient, value, -part.weight.value(), divisor)
-    prove true_sum(sheet, parts, row)
-      == true_sum(sheet, parts[..last], row) + part.weight.value() * value.top
     numeral.sums_agree(
       total(sheet, addends[..last], row),
       coefficient.times(value),
