@@ -6,7 +6,14 @@
 - Is a rounded result, such as tax to the nearest cent, a formula? We take "exact" at its word, so
   a row that was rounded breaks the formula, and a column that's usually rounded gets none.
 - What does "over the whole file" mean for a formula of some groups? We give its counts in those
-  groups, and then its counts in the rest of the file.
+  groups, and then its counts in the rest of the file, where blank rows aren't mentioned.
+- Which formulas count as "already listed" for a formula of some groups? We count each other formula
+  in the report, above or below it, that's listed for all of its rows and isn't broken by more of
+  them than support it. Two entries whose rows only overlap can both stay.
+- Which rows "produced" a formula that gained a term? We count the rows that its coefficients came
+  from: the first sample, with substitutes for any that the term leaves blank, and one mended row.
+  The other mended rows count as support, though they helped to choose the term. Otherwise a rare
+  refund could never be confirmed.
 
 ## Rules that must always hold
 1. The numbers of rows that support and break a formula are exact, and cover the whole file.
@@ -15,7 +22,7 @@
 3. A decimal means exactly what's written: 0.1 + 0.2 is 0.3, and being off in the last place is
    being wrong.
 4. No formula is reported without support beyond the rows that produced it.
-5. No formula is listed that follows linearly from those already listed for the same rows.
+5. No formula is listed that follows linearly from the others that apply to all of its rows.
 6. The same file and options always give the same report.
 
 ## Reading
@@ -26,7 +33,9 @@
   separators is text, and so is one whose last digit is over 5,000 places from the point.
 - A row with more or fewer cells than the header stops the run. Empty lines are skipped.
 - A file that isn't UTF-8 is read as Latin-1, unless it has a zero byte, when it's refused.
-- An empty or repeated column name gets its position added, as in `amount#3`.
+- An empty or repeated column name gets its position added, as in `amount#3`. No two columns
+  end up with the same name.
+- With `--decimal-comma`, the comma is the last choice of separator.
 
 ## Support
 - The supporting rows outside the sample must be varied enough to give the same formula themselves.
@@ -45,6 +54,8 @@
   its factors is given a value, or a column that never changes in its supporting rows.
 - The column on the left is a guess. It's never also on the right, so `a * b = c * d` isn't listed.
 - A column that never changes is named in the summary, and is in no formula.
+- A name that isn't one word is put in brackets, with each `]` doubled. A label is put in quotes, with
+  JSON's escapes, if it has a space, a quote or a control character, or is the word blank.
 
 ## Splitting
 - A blank is a group of its own, as in "where coupon is blank".

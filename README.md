@@ -56,6 +56,8 @@ read, and 3 if the report couldn't be written.
    numbers, and tested on every row (src/examine.stet).
 3. The same is done in each group of each category, for what the whole file's formulas leave out
    (src/split.stet).
+4. A last pass, in exact numbers, omits any formula that still follows from the others
+   (src/omission.stet).
 
 What's reported is exact, but the search can miss a formula, most of all a long one in a wide table
 with many blanks and mistakes. `--effort` and `--by` help. The whole file is held in memory. On four
@@ -63,15 +65,34 @@ cores, a million rows of 50 columns took 14 seconds and 1.2 GB. Time grows with 
 width: 100 columns take a few seconds, 300 half a minute, and 1,000 five minutes.
 
 ## What's proved, and what's only tested
-These are proved for any formula, and any rows of the table as it's held in memory:
-- The counts of supporting, breaking and blank rows, and the list of breaking rows, are the ones
-  that arithmetic without limits gives. Nothing is rounded, and nothing overflows.
-- A row with a blank in one of the formula's columns neither supports nor breaks it.
+These are proved, for any table and any formula, in a run that doesn't crash:
+- **Cells.** A cell holds exactly the number that its text stands for. It's blank if and only if
+  the text isn't a decimal, or has its last digit over 5,000 places from the point. Cutting the file
+  into cells, putting each in its row and column, and converting decimal commas are only tested.
+- **Counts.** The supporting, breaking and blank rows are the ones that arithmetic without limits
+  gives. Every row of the file is judged once, either in the formula's groups or in the rest of the
+  file. Sorting the rows into groups, and printing the counts, labels and line numbers, are only
+  tested.
+- **Blanks.** A row with a blank in one of a formula's columns neither supports nor breaks it, and
+  that formula never accounts for another's break there.
+- **Samples.** No row outside a formula's sample has any effect on its coefficients, and no row in
+  it is counted as "beyond its sample", even if groups share the entry. A formula that gains a term
+  keeps each row of its first sample that it can be tested on. The proof starts from the formula's
+  terms. Other rows do help to choose which terms are tried, and that's only tested.
+- **Printed formulas.** A formula's printed coefficients, signs and terms give every row the verdict
+  that was counted. Both values that are shown for a breaking row are exact. The columns' names, and
+  putting these pieces together as a report, are only tested.
 
-Every formula is checked at run time for three supporting rows outside its sample. It's proved that
-this check counts correctly, and that the report's record of a formula can't be made without it.
+These are checked on every run, by checks that are proved right. A formula that fails one is omitted.
+- At least three rows outside its sample support each formula, in the groups that it's listed for.
+- No formula is a weighted sum of other listed formulas that apply to its rows, with any fractions
+  for weights. It's only tested that this check omits nothing else.
 
-The rest is only tested: reading the file into that table, passing every row and the right sample to
-the count, finding formulas, telling them from luck, omitting those that follow from others,
-splitting, and writing the report. test/recount.py parses the printed formulas and counts them again
-with Python's fractions.
+The rest is only tested: finding formulas, telling them from luck, choosing splits, giving the same
+report each time, and the further omissions in NOTES.md, which are decided modulo the prime. So a
+formula can be missed where numbers differ by a multiple of 2^61 - 1.
+
+test/audit.py parses a printed report, and uses Python's fractions to count each formula again and
+to see that none follows from the others. test/recount.py runs it on exports with known formulas, and
+test/shapes.py on 200 tables of random shapes. In the half of those with no blanks or mistakes, each
+planted formula also has to follow from the report.
