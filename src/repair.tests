@@ -94,3 +94,13 @@ test "a repaired formula isn't confirmed by the rows that produced either of its
   fit = judge.fit(sheet, longer, sheet.all_rows(), Settings {}) else panic("nothing breaks it")
   expect fit.listed(sheet, scope: none)?.finding.confirming == 199 - 5
 }
+
+test "two flags that happen to meet in two mistaken rows don't excuse those rows" {
+  csv = table_of("a,b,first_flag,second_flag", 200, row => {
+    first = Int(row % 10 == 1 or row is 0 | 30)
+    second = Int(row % 10 == 2 or row is 0 | 30)
+    "{noise(row, 0)},{100 * noise(row, 0) + Int(row % 30 == 0)}e-2,{first},{second}"
+  })
+
+  expect formulas_in(csv) == ["b = a except [0, 30, 60, 90, 120, 150, 180]"]
+}
