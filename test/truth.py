@@ -1,0 +1,62 @@
+#!/usr/bin/env python3
+"""Draws tables whose formulas and mistakes are known, and checks that the report tells the truth.
+
+The audit shows that a report's counts are right. This asks whether it lists the right formulas and
+blames the right rows. `truth.py FIRST LAST` tries other seeds.
+"""
+import random
+import sys
+from decimal import Decimal
+
+from audit import audit
+
+
+def money(rng):
+    return Decimal(rng.randint(100, 99999)) / 100
+
+
+def report_on(rows, *options):
+    return audit([{name: str(value) for name, value in row.items()} for row in rows], *options)
+
+
+def spoil(rng, rows, name, rate, mistakes):
+    """Adds one of `mistakes` to a column in a share of the rows, and returns their lines."""
+    spoiled = rng.sample(range(len(rows)), int(rate * len(rows)))
+    for at in spoiled:
+        rows[at][name] += rng.choice(mistakes)
+    return {at + 2 for at in spoiled}
+
+
+def expect_one_formula(rows, columns, mistakes, *options):
+    report, entries = report_on(rows, *options)
+    assert len(entries) == 1, report
+    assert set().union(*entries[0].zero_sum) == set(columns), report
+    assert set(entries[0].breaking) == mistakes, report
+
+
+def check_unrelated_columns(rng):
+    """Columns that have nothing to do with a formula are never in it, and excuse no mistake."""
+    rate, most = rng.choice([0.01, 0.1]), rng.choice([1, 1, 2])
+    rows = []
+    for _ in range(200):
+        net, tax = money(rng), money(rng)
+        rare = {f"rare{n}": rng.randint(1, most) * (rng.random() < rate) for n in range(24)}
+        rows.append({"net": net, "tax": tax, "total": net + tax, **rare})
+
+    cent = Decimal("0.01")
+    mistakes = spoil(rng, rows, "total", 0.15, rng.choice([[cent], [cent, -cent], [1]]))
+    expect_one_formula(rows, ["net", "tax", "total"], mistakes, "--tolerance", "20")
+
+
+CHECKS = [
+    check_unrelated_columns,
+]
+
+seeds = range(int(sys.argv[1]), int(sys.argv[2]) + 1) if sys.argv[1:] else range(1, 21)
+for seed in seeds:
+    for check in CHECKS:
+        try:
+            check(random.Random(seed))
+        except Exception:
+            print(f"{check.__name__} failed with seed {seed}", file=sys.stderr)
+            raise
