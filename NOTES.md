@@ -45,6 +45,8 @@
   A sum of two columns needs about seven rows, and a formula among flags needs dozens.
 - Where a term isn't at its usual value, three rows must support the formula for each that breaks
   it. So two columns that are nearly always zero aren't called equal.
+- In a formula that has breaks, a term that matters in only a few rows has to beat luck in those
+  rows. Two refunds of different amounts are usually enough, and two rows that are a cent off aren't.
 - If one more term mends a formula's breaks, as a rare refund may, the longer formula is listed in
   its place. If that term is blank in most rows, both are listed.
 

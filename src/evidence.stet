@@ -1,10 +1,10 @@
 // Decides whether the rows that support a formula really say something. Any few rows fit some
 // formula, and so do any number of repeated rows, or rows of zeros.
 import ./equation
-import ./formula { Formula, Tally, Term }
+import ./formula { Formula, Part, Tally, Term }
 import ./modular { Residue }
 import ./pool { majority }
-import ./sheet { Sheet }
+import ./sheet { Cell, Sheet }
 import ./tolerance { Tolerance }
 
 // A formula needs this many more different rows than it has coefficients to choose.
@@ -30,6 +30,7 @@ pub fn is_convincing(
   has_distinct_rows(sheet, terms, tally.supporting)
     and is_settled_by(sheet, terms, tally.supporting, except: sample)
     and beats_chance(sheet, terms, tally)
+    and not formula.parts.any(part => may_be_lucky(sheet, formula, part, tally, tolerance))
 }
 
 // Says whether the formula holds in the rows that were tallied, with few enough exceptions.
@@ -64,7 +65,7 @@ fn log_ratio(seen: F64, expected: F64) -> F64 {
 // still are when one of them isn't zero.
 fn holds_where_unusual(sheet: Sheet, term: Term, tally: Tally) -> Bool {
   if tally.breaking.is_empty() { return true }
-  usual = majority(spread(tally.supporting, 255).map(row => value(sheet, term, row)))
+  usual = usual_value(sheet, term, tally)
   var needed = support_per_break * tally.breaking.count(row => value(sheet, term, row) != usual)
   for row in tally.supporting {
     if needed == 0 { break }
@@ -72,6 +73,45 @@ fn holds_where_unusual(sheet: Sheet, term: Term, tally: Tally) -> Bool {
   }
 
   needed == 0
+}
+
+fn usual_value(sheet: Sheet, term: Term, tally: Tally) -> Residue? {
+  majority(spread(tally.supporting, 255).map(row => value(sheet, term, row)))
+}
+
+// Among many rare columns, one may be set in nothing but a few of the rows that are a cent off. So
+// a term that only matters in a few rows is judged by those, whatever supports the other terms.
+// It's credited with guessing the errors that they'd have without it. Everything here is a
+// logarithm.
+fn may_be_lucky(
+  sheet: Sheet,
+  formula: Formula,
+  part: Part,
+  tally: Tally,
+  tolerance: Tolerance,
+) -> Bool {
+  if tally.breaking.is_empty() or part.term is :constant { return false }
+  usual = usual_value(sheet, part.term, tally)
+  var mended = List<Size>()
+  for row in tally.supporting {
+    if value(sheet, part.term, row) != usual { mended.push(row) }
+    if not tolerance.allows(mended.size, tally.tested()) { return false }
+  }
+
+  // Rows have the same error if the other terms have the same sum.
+  rest = Formula { parts: formula.parts.filter(other => other.term != part.term) }
+  var counts = Map<Cell, Int>(), total = 0.0
+  for row in mended + tally.breaking { counts.increment(sum_in(sheet, rest, row)) }
+  for row in mended {
+    total += surprise(counts[sum_in(sheet, rest, row)], tally.tested())
+  }
+
+  choices_of_columns = F64(part.term.columns().size) * F64(sheet.columns.size).ln()
+  total <= choices_of_columns + F64(counts.size).ln() - max_formula_chance.ln()
+}
+
+fn sum_in(sheet: Sheet, formula: Formula, row: Size) -> Cell {
+  Cell.of(formula.exact_sum(sheet, row) else panic("a row that was tested has no blank"))
 }
 
 // With enough columns to choose from, some formula fits a column of flags for dozens of rows. So

@@ -104,3 +104,11 @@ test "two flags that happen to meet in two mistaken rows don't excuse those rows
 
   expect formulas_in(csv) == ["b = a except [0, 30, 60, 90, 120, 150, 180]"]
 }
+
+test "two refunds that match their errors are enough for a term" {
+  csv = table_of("gross,refund,net", 60, row => {
+    "{noise(row, 0)},{rare(row, 30, 1)},{noise(row, 0) - rare(row, 30, 1) + Int(row == 7)}"
+  })
+
+  expect formulas_in(csv) == ["gross = refund + net except [7]"]
+}
