@@ -112,3 +112,12 @@ test "two refunds that match their errors are enough for a term" {
 
   expect formulas_in(csv) == ["gross = refund + net except [7]"]
 }
+
+test "a quantity that's nearly always 1 is still a factor" {
+  csv = table_of("price,quantity,total", 400, row => {
+    (price, quantity) = (noise(row, 0), 1 + rare(row, 25, 1) % 30)
+    "{price},{quantity},{price * quantity + Int(row == 77)}"
+  })
+
+  expect formulas_in(csv) == ["total = price * quantity except [77]"]
+}
