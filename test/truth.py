@@ -48,8 +48,35 @@ def check_unrelated_columns(rng):
     expect_one_formula(rows, ["net", "tax", "total"], mistakes, "--tolerance", "20")
 
 
+def check_steady_column(rng):
+    """A column that seldom changes is in its formula, and the rows where it does aren't blamed."""
+    names, formula = rng.choice([
+        ("a", lambda a, s: a + s),
+        ("a", lambda a, s: a * s),
+        ("a", lambda a, s: (a + 5) * s),
+        ("a", lambda a, s: a * (1 + s)),
+        ("ab", lambda a, b, s: a * s + b),
+        ("ab", lambda a, b, s: (a - 2 * b) * s),
+        ("ab", lambda a, b, s: (a + b) * (1 + s)),
+        ("ab", lambda a, b, s: a + b * (s - 1)),
+        ("abc", lambda a, b, c, s: (a + b) * s + c),
+        ("abc", lambda a, b, c, s: a * b + c * s),
+    ])
+    usual = rng.choice([0, 1, 1, Decimal("0.2")])
+    others = [f"other{n}" for n in range(rng.choice([0, 15]))]
+    rows = []
+    for at in range(600):
+        row = {name: money(rng) for name in names}
+        row["s"] = usual + (money(rng) if at % 30 == 0 else 0)
+        rows.append({**row, "y": formula(**row), **{name: money(rng) for name in others}})
+
+    mistakes = spoil(rng, rows, "y", rng.choice([0, 0.01]), [1, -7, 250])
+    expect_one_formula(rows, [*names, "s", "y"], mistakes)
+
+
 CHECKS = [
     check_unrelated_columns,
+    check_steady_column,
 ]
 
 seeds = range(int(sys.argv[1]), int(sys.argv[2]) + 1) if sys.argv[1:] else range(1, 21)
