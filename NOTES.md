@@ -11,8 +11,8 @@
   in the report, above or below it, that's listed for all of its rows and isn't broken by more of
   them than support it. Two entries whose rows only overlap can both stay.
 - Which rows "produced" a formula that gained a term? We count the rows that its coefficients came
-  from: the first sample, with substitutes for any that the term leaves blank, and one mended row.
-  The other mended rows count as support, though they helped to choose the term. Otherwise a rare
+  from: the first sample, with substitutes for any that the term leaves blank, and one mended row
+  for each new term. The other mended rows count as support, though they helped to choose the term. Otherwise a rare
   refund could never be confirmed.
 
 ## Rules that must always hold
@@ -47,8 +47,9 @@
   it. So two columns that are nearly always zero aren't called equal.
 - In a formula that has breaks, a term that matters in only a few rows has to beat luck in those
   rows. Two refunds of different amounts are usually enough, and two rows that are a cent off aren't.
-- If one more term mends a formula's breaks, as a rare refund may, the longer formula is listed in
-  its place. If that term is blank in most rows, both are listed.
+- If one more term or factor mends a formula's breaks, as a rare refund may, or a quantity that's
+  usually 1, the longer formula is listed in its place. If that column is blank in most rows, or it
+  takes two columns that always change together, both are listed.
 
 ## Listing
 - Of formulas that follow from each other, the simplest are listed, and then the least broken.

@@ -91,6 +91,9 @@ fn follows_with(sheet: Sheet, known: Known, relation: Relation, column: Size, ro
 fn pin(edit known: Known, sheet: Sheet, column: Size, row: Size) {
   units = modular.of_cell(sheet.cell(column, row)) else return
   known.add(
-    Relation.fixing(column, modular.multiply(units, modular.unit_of(sheet.columns[column])))
+    Relation.fixing(
+      :column(column),
+      modular.multiply(units, modular.unit_of(sheet.columns[column])),
+    )
   )
 }

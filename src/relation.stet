@@ -20,12 +20,31 @@ pub fn Relation.new(parts: [Weighted]) -> Relation {
   }
 }
 
-// Says that a column has this value.
-pub fn Relation.fixing(column: Size, value: Residue) -> Relation {
+// Says that a column or a product has this value.
+pub fn Relation.fixing(term: Term, value: Residue) -> Relation {
   Relation([
-    Weighted { term: :column(column), weight: 1 },
+    Weighted { term, weight: 1 },
     Weighted { term: :constant, weight: modular.negate(value) },
   ])
+}
+
+// Adds a multiple of another relation, which mustn't cancel all of this one.
+pub fn Relation.plus(self, factor: Residue, other: Relation) -> Relation {
+  var weights = Map.of(@parts, part => (part.term, part.weight))
+  for part in other.parts {
+    edit weight = weights.get_or_insert(part.term, 0)
+    weight = modular.add(weight, modular.multiply(factor, part.weight))
+  }
+
+  Relation(weights.map((term, weight) => Weighted { term, weight }))
+}
+
+// Multiplies a relation that has no products by a sum of other columns, or of those and a constant.
+pub fn Relation.times(self, sum: [Weighted]) -> Relation {
+  Relation(@parts.flat_map(left => sum.map(right => Weighted {
+    term: Term.of(left.term.columns() + right.term.columns()),
+    weight: modular.multiply(left.weight, right.weight),
+  })))
 }
 
 pub fn Relation.terms(self) -> List<Term> { @parts.map(part => part.term) }

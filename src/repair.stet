@@ -2,7 +2,8 @@
 //
 // If refunds are rare, `net = gross` holds in all but a few rows. Nothing is wrong with those rows,
 // since the real formula is `net = gross - refund`. Such a term keeps one value in the supporting
-// rows, and moves in step with the error in the breaking ones.
+// rows, and moves in step with the error in the breaking ones. A factor can be missing too, as it
+// is from `total = price` if the quantity is nearly always 1.
 import ./evidence { spread }
 import ./examine { Outcome }
 import ./fitting
@@ -19,10 +20,10 @@ import ./sheet { Sheet }
 // Each attempt counts over all the rows, so only the likeliest are made.
 const max_attempts = 4
 
-// A relation with one more term, and the positions of the breaking rows that it mends.
+// A relation with one more term or factor, and the positions of the breaking rows that it mends.
 data Extension { relation: Relation, mended: List<Size> }
 
-// Accepts a formula unless one more term improves it, or turns it into a known one.
+// Accepts a formula unless one more term or factor improves it, or turns it into a known one.
 pub fn complete(
   sheet: Sheet,
   take fit: Fit,
@@ -65,9 +66,11 @@ pub fn complete(
 // The new term may have blanks, so the two are compared on the rows that both can be tested on.
 // Those have to be most of them, or the shorter formula still has a use.
 fn improves(sheet: Sheet, longer: Fit, on: Fit) -> Bool {
-  mended = longer.solution.formula.tally(sheet, on.tally.breaking).supporting.size
+  mended = longer.solution.formula.tally(sheet, on.tally.breaking).supporting
   spoiled = on.solution.formula.tally(sheet, longer.tally.breaking).supporting.size
-  mended > spoiled and 2 * longer.tally.tested() > on.tally.tested()
+  mended.size > spoiled
+    and mended.any(row => not longer.solution.sample.has(row))
+    and 2 * longer.tally.tested() > on.tally.tested()
 }
 
 // Returns the extensions that mend the most rows first, and then the simplest.
@@ -78,14 +81,42 @@ fn extensions_of(relation: Relation, pool: Pool) -> List<Extension> {
     if error == 0 { supporting.push(position) } else { errors.push((position, error)) }
   }
 
-  var extensions = List<Extension>()
+  corrections(relation, pool, supporting)
+    .filter_map(correction => extend(relation, correction, pool, errors))
+    .sorted_by(extension => (-extension.mended.size, extension.relation.complexity()))
+}
+
+// Returns sums that are zero in the supporting rows, so that adding one leaves those rows alone.
+// They're like `refund - 0`, or `(quantity - 1) * price`.
+fn corrections(relation: Relation, pool: Pool, supporting: [Size]) -> List<Relation> {
+  var found = Set<Relation>()
+  sums = multiplicands(relation, pool.columns.size)
   for term in every_term(pool.columns.size) {
-    usual = steady_value(pool, term, supporting) else continue
-    if relation.terms().has(term) { continue }
-    extensions.push(extend(relation, term, usual, pool, errors) else continue)
+    change = Relation.fixing(term, steady_value(pool, term, supporting) else continue)
+    if not relation.terms().has(term) { found.add(change) }
+    if term is not :column(_) { continue }
+    for sum in sums {
+      if sum.all(part => part.term != term) { found.add(change.times(sum)) }
+    }
   }
 
-  extensions.sorted_by(extension => (-extension.mended.size, extension.relation.complexity()))
+  found.keys()
+}
+
+// Returns what a missing factor may multiply: any column, or one or two of the relation's own as
+// they're weighted there, with or without its constant.
+fn multiplicands(relation: Relation, columns: Size) -> List<List<Weighted>> {
+  own = relation.parts.filter(part => part.term is :column(_))
+  var sums = List<List<Weighted>>()
+  for at, part in own {
+    sums.push([part])
+    for other in own[..at] { sums.push([other, part]) }
+  }
+
+  constant = relation.parts.filter(part => part.term is :constant)
+  if not constant.is_empty() { sums.append(sums.map(sum => sum + constant)) }
+  for column in 0..columns { sums.push([Weighted { term: :column(column), weight: 1 }]) }
+  sums
 }
 
 fn every_term(columns: Size) -> List<Term> {
@@ -110,35 +141,26 @@ fn steady_value(pool: Pool, term: Term, positions: [Size]) -> Residue? {
   steady
 }
 
-// Adds a multiple of `term - usual`, choosing the multiple that cancels the most errors.
+// Adds the multiple of the correction that cancels the most errors.
 fn extend(
   relation: Relation,
-  term: Term,
-  usual: Residue,
+  correction: Relation,
   pool: Pool,
   errors: [(Size, Residue)],
 ) -> Extension? {
   var mended_by = Map<Residue, List<Size>>()
   for (position, error) in errors {
-    change = modular.subtract(pool.value(term, position) else continue, usual)
+    change = pool.residual(correction, position) else continue
     if change == 0 { continue }
     weight = modular.negate(modular.multiply(error, modular.inverse(change)))
     mended_by.get_or_insert(weight, []).push(position)
   }
 
   best = try mended_by.entry_list().max_by(entry => entry.value.size)
-  constant = relation.parts.first_where(part => part.term == :constant)?.weight else 0
-  var parts = relation.parts.filter(part => part.term != :constant)
-  parts.push(Weighted { term, weight: best.key })
-  parts.push(Weighted {
-    term: :constant,
-    weight: modular.subtract(constant, modular.multiply(best.key, usual)),
-  })
-
-  Extension { relation: Relation(parts), mended: best.value }
+  Extension { relation: relation.plus(best.key, correction), mended: best.value }
 }
 
-// The new term's weight comes from one mended row, which leaves the others to confirm it. If the
+// Each new term's weight comes from one mended row, which leaves the others to confirm it. If a
 // term has blanks in the old sample, other supporting rows take their place.
 fn sample_for(sheet: Sheet, extension: Extension, fit: Fit, pool: Pool) -> List<Size> {
   claim carries_over(sheet, fit.solution.sample, extension.relation, result)
@@ -154,7 +176,9 @@ fn sample_for(sheet: Sheet, extension: Extension, fit: Fit, pool: Pool) -> List<
     }
   }
 
-  kept.push(pool.rows[extension.mended[0]])
+  new_terms = extension.relation.terms()
+    .count(term => term != :constant and not fit.relation.terms().has(term))
+  for position in extension.mended.first_items(max(new_terms, 1)) { kept.push(pool.rows[position]) }
   kept
 }
 

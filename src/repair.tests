@@ -121,3 +121,12 @@ test "a quantity that's nearly always 1 is still a factor" {
 
   expect formulas_in(csv) == ["total = price * quantity except [77]"]
 }
+
+test "a factor that only one row shows at work doesn't excuse that row" {
+  csv = table_of("a,odd,b", 100, row => {
+    factor = if row == 30 { 7 } else { 1 }
+    "{noise(row, 0)},{factor},{noise(row, 0) * factor}"
+  })
+
+  expect formulas_in(csv) == ["b = a except [30]"]
+}

@@ -78,7 +78,7 @@ fn constants_in(pool: Pool, settings: Settings) -> List<Proposal> {
 
     position = values.filled.iter().first_where(at => not values.unusual.has(at))
       else panic("most positions hold the usual value")
-    relation = Relation.fixing(column, values.residues[position])
+    relation = Relation.fixing(:column(column), values.residues[position])
     break_rate = F64(unusual) / F64(filled)
     constants.push(Proposal { relation, sample: [pool.rows[position]], break_rate })
   }
