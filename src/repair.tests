@@ -130,3 +130,22 @@ test "a factor that only one row shows at work doesn't excuse that row" {
 
   expect formulas_in(csv) == ["b = a except [30]"]
 }
+
+test "a rare rate is found on a sum of columns that the short formula doesn't have" {
+  csv = table_of("net,goods,freight,duty,total", 400, row => {
+    (net, goods, freight, duty) = (noise(row, 0), noise(row, 2), noise(row, 3), rare(row, 25, 1))
+    "{net},{goods},{freight},{duty},{net + duty * (goods + freight) + Int(row == 77)}"
+  })
+
+  expect formulas_in(csv) == ["total = goods * duty + freight * duty + net except [77]"]
+}
+
+test "two rare terms that always come together are both part of the formula" {
+  csv = table_of("net,fee,fine,total", 400, row => {
+    (net, fee) = (noise(row, 0), rare(row, 25, 1))
+    fine = if fee == 0 { 0 } else { noise(row, 2) }
+    "{net},{fee},{fine},{net + fee + fine}"
+  })
+
+  expect formulas_in(csv) == ["total = net + fee + fine"]
+}
