@@ -8,7 +8,7 @@ import random
 import sys
 from decimal import Decimal
 
-from audit import audit
+from audit import audit, evaluate
 
 
 def money(rng):
@@ -74,9 +74,26 @@ def check_steady_column(rng):
     expect_one_formula(rows, [*names, "s", "y"], mistakes)
 
 
+def check_rare_event(rng):
+    """Some columns are 0 except in a few rows, where all are set. Any formula may apply there."""
+    rare = [f"rare{n}" for n in range(rng.randint(1, 3))]
+    terms = {("a",): 1, **{(name,): rng.choice([1, -1, 3]) for name in rare}}
+    for name in rng.sample("abc", rng.randint(0, 2)):
+        terms[name, "rare0"] = rng.choice([1, 2])
+    rows = []
+    for at in range(600):
+        row = {name: rng.randint(1, 9999) for name in "abcdefgh"}
+        row.update({name: rng.randint(1, 9999) * (at % 30 == 0) for name in rare})
+        rows.append({**row, "y": evaluate(terms, row)})
+
+    mistakes = spoil(rng, rows, "y", rng.choice([0, 0.01]), [1, -7, 250])
+    expect_one_formula(rows, {"y"}.union(*terms), mistakes)
+
+
 CHECKS = [
     check_unrelated_columns,
     check_steady_column,
+    check_rare_event,
 ]
 
 seeds = range(int(sys.argv[1]), int(sys.argv[2]) + 1) if sys.argv[1:] else range(1, 21)
