@@ -47,9 +47,9 @@
   it. So two columns that are nearly always zero aren't called equal.
 - In a formula that has breaks, a term that matters in only a few rows has to beat luck in those
   rows. Two refunds of different amounts are usually enough, and two rows that are a cent off aren't.
-- If one more term or factor mends a formula's breaks, as a rare refund may, or a quantity that's
-  usually 1, the longer formula is listed in its place. If that column is blank in most rows, or it
-  takes two columns that always change together, both are listed.
+- If more terms or factors mend a formula's breaks, as a rare refund may, or a quantity that's
+  usually 1, the longer formula is listed in its place. If a new column is blank in most rows, both
+  are listed. Terms that only mend a row together need about a dozen such rows.
 
 ## Listing
 - Of formulas that follow from each other, the simplest are listed, and then the least broken.

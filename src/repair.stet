@@ -20,10 +20,13 @@ import ./sheet { Sheet }
 // Each attempt counts over all the rows, so only the likeliest are made.
 const max_attempts = 4
 
-// A relation with one more term or factor, and the positions of the breaking rows that it mends.
+// With fewer rows that show a rare column at work, a search for several terms would find nothing.
+const min_rows_to_search = 8
+
+// A relation with more terms or factors, and the positions of the breaking rows that it mends.
 data Extension { relation: Relation, mended: List<Size> }
 
-// Accepts a formula unless one more term or factor improves it, or turns it into a known one.
+// Accepts a formula unless more terms or factors improve it, or turn it into a known one.
 pub fn complete(
   sheet: Sheet,
   take fit: Fit,
@@ -42,7 +45,7 @@ pub fn complete(
     Set.of(fit.solution.sample + spread(fit.tally.supporting, 32) + spread(fit.tally.breaking, 32))
       .keys(),
   )
-  extensions = extensions_of(fit.relation, pool)
+  extensions = extensions_of(sheet, fit.relation, pool, settings)
   if extensions.any(extension => known.implies(extension.relation)) { return :refused }
 
   allowed =
@@ -74,16 +77,61 @@ fn improves(sheet: Sheet, longer: Fit, on: Fit) -> Bool {
 }
 
 // Returns the extensions that mend the most rows first, and then the simplest.
-fn extensions_of(relation: Relation, pool: Pool) -> List<Extension> {
+fn extensions_of(
+  sheet: Sheet,
+  relation: Relation,
+  pool: Pool,
+  settings: Settings,
+) -> List<Extension> {
   var supporting = List<Size>(), errors = List<(Size, Residue)>()
   for position in 0..pool.rows.size {
     error = pool.residual(relation, position) else continue
     if error == 0 { supporting.push(position) } else { errors.push((position, error)) }
   }
 
-  corrections(relation, pool, supporting)
+  var extensions = corrections(relation, pool, supporting)
     .filter_map(correction => extend(relation, correction, pool, errors))
-    .sorted_by(extension => (-extension.mended.size, extension.relation.complexity()))
+
+  most_mended = extensions.map(extension => extension.mended.size).max() else 0
+  breaking = errors.map(error => error.0)
+  extensions.append(searched(sheet, relation, pool, supporting, breaking, most_mended, settings))
+  extensions.sorted_by(extension => (-extension.mended.size, extension.relation.complexity()))
+}
+
+// If a steady column changes in more breaks than any one correction mends, it may take several. So
+// this searches again, among rows where that column is no longer rare.
+fn searched(
+  sheet: Sheet,
+  relation: Relation,
+  pool: Pool,
+  supporting: [Size],
+  breaking: [Size],
+  most_mended: Int,
+  settings: Settings,
+) -> List<Extension> {
+  steady = steady_columns(pool, supporting)
+  changed = steady
+      .map(fixed => breaking.filter(at => pool.residual(fixed, at) is some(change) and change != 0))
+      .max_by(positions => positions.size)
+    else return []
+  if changed.size < min_rows_to_search or changed.size <= most_mended { return [] }
+
+  pinned = Known.of(steady)
+  focused = Pool(sheet, (supporting + changed).map(position => pool.rows[position]))
+  search.propose(focused, settings).filter_map(proposal => {
+    var known = copy pinned
+    known.add(proposal.relation)
+    mended = breaking.filter(position => pool.residual(proposal.relation, position) == 0)
+    if mended.is_empty() or not known.implies(relation) { return none }
+    Extension { relation: proposal.relation, mended }
+  })
+}
+
+// Gives the value of each column that has just one in these positions.
+fn steady_columns(pool: Pool, positions: [Size]) -> List<Relation> {
+  List
+    .filled_by(pool.columns.size, column => Term.column(column))
+    .filter_map(term => Relation.fixing(term, try steady_value(pool, term, positions)))
 }
 
 // Returns sums that are zero in the supporting rows, so that adding one leaves those rows alone.
