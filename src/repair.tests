@@ -149,3 +149,14 @@ test "two rare terms that always come together are both part of the formula" {
 
   expect formulas_in(csv) == ["total = net + fee + fine"]
 }
+
+test "a quantity that's nearly always 1 is a factor, even if free items come in any number" {
+  csv = table_of("price,quantity,total", 400, row => {
+    is_free = row % 7 == 3
+    price = if is_free { 0 } else { noise(row, 0) }
+    quantity = 1 + (if is_free { row % 2 } else { rare(row, 25, 1) % 30 })
+    "{price},{quantity},{price * quantity}"
+  })
+
+  expect formulas_in(csv) == ["total = price * quantity"]
+}
