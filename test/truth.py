@@ -64,10 +64,13 @@ def check_steady_column(rng):
     ])
     usual = rng.choice([0, 1, 1, Decimal("0.2")])
     others = [f"other{n}" for n in range(rng.choice([0, 15]))]
+    free_rate = rng.choice([0, 0.1])
     rows = []
     for at in range(600):
-        row = {name: money(rng) for name in names}
-        row["s"] = usual + (money(rng) if at % 30 == 0 else 0)
+        # Where a factor has nothing to multiply, it can be anything.
+        is_free = rng.random() < free_rate
+        row = {name: 0 if is_free else money(rng) for name in names}
+        row["s"] = usual + (money(rng) if at % 30 == 0 or is_free else 0)
         rows.append({**row, "y": formula(**row), **{name: money(rng) for name in others}})
 
     mistakes = spoil(rng, rows, "y", rng.choice([0, 0.01]), [1, -7, 250])
