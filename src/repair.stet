@@ -11,7 +11,7 @@ import ./formula { Term, has_blank }
 import ./judge { Fit }
 import ./known { Known }
 import ./modular { Residue }
-import ./pool { Pool }
+import ./pool { Pool, majority }
 import ./relation { Relation, Weighted }
 import ./search { Proposal }
 import ./settings { Settings }
@@ -22,6 +22,9 @@ const max_attempts = 4
 
 // With fewer rows that show a rare column at work, a search for several terms would find nothing.
 const min_rows_to_search = 8
+
+// Any formula may need such a search, so it gets only part of a full one's work.
+const share_of_search: F64 = 0.1
 
 // A relation with more terms or factors, and the positions of the breaking rows that it mends.
 data Extension { relation: Relation, mended: List<Size> }
@@ -109,16 +112,23 @@ fn searched(
   most_mended: Int,
   settings: Settings,
 ) -> List<Extension> {
-  steady = steady_columns(pool, supporting)
-  changed = steady
-      .map(fixed => breaking.filter(at => pool.residual(fixed, at) is some(change) and change != 0))
-      .max_by(positions => positions.size)
-    else return []
+  steady = usual_values(pool, supporting).map(each => each.1)
+
+  // The margin keeps an ordinary flag from starting a search.
+  var changed = List<Size>()
+  for usual in steady {
+    in_breaks = breaking.filter(at => is_broken(pool, usual, at))
+    share_of_support =
+      F64(supporting.count(at => is_broken(pool, usual, at))) / F64(supporting.size)
+    goes_with_breaks = F64(in_breaks.size) / F64(breaking.size) > 2.0 * share_of_support + 0.2
+    if goes_with_breaks and in_breaks.size > changed.size { changed = in_breaks }
+  }
+
   if changed.size < min_rows_to_search or changed.size <= most_mended { return [] }
 
   pinned = Known.of(steady)
   focused = Pool(sheet, (supporting + changed).map(position => pool.rows[position]))
-  search.propose(focused, settings).filter_map(proposal => {
+  search.propose(focused, settings, share_of_search).filter_map(proposal => {
     var known = copy pinned
     known.add(proposal.relation)
     mended = breaking.filter(position => pool.residual(proposal.relation, position) == 0)
@@ -127,24 +137,40 @@ fn searched(
   })
 }
 
-// Gives the value of each column that has just one in these positions.
-fn steady_columns(pool: Pool, positions: [Size]) -> List<Relation> {
-  List
-    .filled_by(pool.columns.size, column => Term.column(column))
-    .filter_map(term => Relation.fixing(term, try steady_value(pool, term, positions)))
+// Gives each column that has one value in most of these positions, with a relation that says so. It
+// needn't be all of them, since a factor can be anything where it multiplies a zero.
+fn usual_values(pool: Pool, positions: [Size]) -> List<(Size, Relation)> {
+  var found = List<(Size, Relation)>()
+  for column in 0..pool.columns.size {
+    values = positions.filter_map(position => pool.value(:column(column), position))
+    usual = majority(values) else continue
+    if 2 * values.count(value => value == usual) > values.size {
+      found.push((column, Relation.fixing(:column(column), usual)))
+    }
+  }
+
+  found
+}
+
+fn is_broken(pool: Pool, relation: Relation, position: Size) -> Bool {
+  pool.residual(relation, position) is some(error) and error != 0
 }
 
 // Returns sums that are zero in the supporting rows, so that adding one leaves those rows alone.
 // They're like `refund - 0`, or `(quantity - 1) * price`.
 fn corrections(relation: Relation, pool: Pool, supporting: [Size]) -> List<Relation> {
   var found = Set<Relation>()
-  sums = multiplicands(relation, pool.columns.size)
   for term in every_term(pool.columns.size) {
     change = Relation.fixing(term, steady_value(pool, term, supporting) else continue)
     if not relation.terms().has(term) { found.add(change) }
-    if term is not :column(_) { continue }
+  }
+
+  sums = multiplicands(relation, pool.columns.size)
+  for (column, change) in usual_values(pool, supporting) {
     for sum in sums {
-      if sum.all(part => part.term != term) { found.add(change.times(sum)) }
+      if sum.any(part => part.term == :column(column)) { continue }
+      correction = change.times(sum)
+      if not supporting.any(at => is_broken(pool, correction, at)) { found.add(correction) }
     }
   }
 
