@@ -181,3 +181,14 @@ test "a planted formula is found, with exactly the rows that were spoiled" (
   expect listed.finding.blanks == Set.of(blanks).size
   expect listed.finding.support == 60 - spoiled.size - listed.finding.blanks
 }
+
+test "a long formula among columns that are nearly always zero is found" {
+  csv = table_of("price,returned,postage,fee,refund", 2000, row => {
+    has_return = Int(row % 100 == 0)
+    (price, returned) = (noise(row, 0), has_return * noise(row, 1, 9))
+    (postage, fee) = (has_return * noise(row, 2), has_return * noise(row, 3))
+    "{price},{returned},{postage},{fee},{price * returned + postage - fee}"
+  })
+
+  expect formulas_in(csv) == ["postage = fee + refund - price * returned"]
+}
