@@ -80,16 +80,17 @@ def check_steady_column(rng):
 def check_rare_event(rng):
     """Some columns are 0 except in a few rows, where all are set. Any formula may apply there."""
     rare = [f"rare{n}" for n in range(rng.randint(1, 3))]
-    terms = {("a",): 1, **{(name,): rng.choice([1, -1, 3]) for name in rare}}
+    terms = {(name,): rng.choice([1, -1, 3]) for name in rare + ["a"] * rng.randint(0, 1)}
     for name in rng.sample("abc", rng.randint(0, 2)):
         terms[name, "rare0"] = rng.choice([1, 2])
     rows = []
-    for at in range(600):
+    step = rng.choice([30, 100])
+    for at in range(20 * step):
         row = {name: rng.randint(1, 9999) for name in "abcdefgh"}
-        row.update({name: rng.randint(1, 9999) * (at % 30 == 0) for name in rare})
+        row.update({name: rng.randint(1, 9999) * (at % step == 0) for name in rare})
         rows.append({**row, "y": evaluate(terms, row)})
 
-    mistakes = spoil(rng, rows, "y", rng.choice([0, 0.01]), [1, -7, 250])
+    mistakes = spoil(rng, rows, "y", rng.choice([0, 5 / len(rows)]), [1, -7, 250])
     expect_one_formula(rows, {"y"}.union(*terms), mistakes)
 
 
@@ -99,7 +100,7 @@ CHECKS = [
     check_rare_event,
 ]
 
-seeds = range(int(sys.argv[1]), int(sys.argv[2]) + 1) if sys.argv[1:] else range(1, 21)
+seeds = range(int(sys.argv[1]), int(sys.argv[2]) + 1) if sys.argv[1:] else range(1, 31)
 for seed in seeds:
     for check in CHECKS:
         try:
