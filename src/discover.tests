@@ -190,5 +190,5 @@ test "a long formula among columns that are nearly always zero is found" {
     "{price},{returned},{postage},{fee},{price * returned + postage - fee}"
   })
 
-  expect formulas_in(csv) == ["postage = fee + refund - price * returned"]
+  expect formulas_in(csv) == ["refund = price * returned + postage - fee"]
 }

@@ -42,9 +42,11 @@ pub fn draw(pool: Pool, width: Int, edit rng: Rng) -> Sample {
   height = min(columns.size + 1 + spare_rows + extra_rows, complete.count() - min_confirming)
 
   // Random rows would seldom show what a column of mostly zeros does, so favor one column's others.
+  // A long formula needs many of them, but half are left to confirm it.
   var positions = List<Size>(), unusual = copy pool.columns[columns[0]].unusual
   unusual.retain_all(complete)
-  for _ in 0..rng.below(4) {
+  most_unusual = if extra_rows == 0 { 3 } else { max(min(unusual.count() / 2, height - 1), 3) }
+  for _ in 0..rng.below(most_unusual + 1) {
     position = pool.pick(edit unusual, edit rng) else break
     complete.remove(position)
     positions.push(position)

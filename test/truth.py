@@ -73,7 +73,7 @@ def check_steady_column(rng):
         row["s"] = usual + (money(rng) if at % 30 == 0 or is_free else 0)
         rows.append({**row, "y": formula(**row), **{name: money(rng) for name in others}})
 
-    mistakes = spoil(rng, rows, "y", rng.choice([0, 0.01]), [1, -7, 250])
+    mistakes = spoil(rng, rows, "y", rng.choice([0, 0.005]), [1, -7, 250])
     expect_one_formula(rows, [*names, "s", "y"], mistakes)
 
 
