@@ -169,3 +169,16 @@ test "--terms limits the length of a formula" with scenarios {
     expect run_command("in.csv --terms 2").stdout.contains("1. c = a + b\n")
   })
 }
+
+test "a wrong tax isn't excused by the total that was added up from it" with scenarios {
+  csv = table_of("net,tax,total", 200, row => {
+    (net, tax) = (5 * noise(row, 0), noise(row, 0) + if row % 20 == 0 { noise(row, 1) } else { 0 })
+    "{net},{tax},{net + tax}"
+  })
+
+  with_file(csv, () => {
+    report = run_command("in.csv").stdout
+    expect report.contains("1. tax = 0.2 * net\n") and report.contains("2. total = net + tax\n")
+    expect report.contains("broken by 10.\n     line 2: ") and not report.contains("(see ")
+  })
+}
