@@ -5,6 +5,7 @@ The audit shows that a report's counts are right. This asks whether it lists the
 blames the right rows. `truth.py FIRST LAST` tries other seeds.
 """
 import random
+import re
 import sys
 from decimal import Decimal
 
@@ -94,10 +95,35 @@ def check_rare_event(rng):
     expect_one_formula(rows, {"y"}.union(*terms), mistakes)
 
 
+def check_excuses(rng):
+    """A break is marked as accounted for if its row has another rule, and not if it's wrong."""
+    special_rate = rng.choice([0, Decimal("0.08")])
+    special = set(rng.sample(range(2, 602), rng.choice([0, 12])))
+    rows = []
+    for line in range(2, 602):
+        price, quantity, hours = money(rng), rng.randint(1, 40), rng.choice([2, 4, 5, 8, 10, 16])
+        net = price * quantity
+        rows.append({
+            "region": "special" if line in special else "usual",
+            "price": price, "quantity": quantity, "hours": hours, "wage": net / hours, "net": net,
+            "tax": net * (special_rate if line in special else Decimal("0.2")),
+        })
+
+    # What's worked out from a wrong number agrees with it.
+    ordinary = [row for row in rows if row["region"] == "usual"]
+    spoil(rng, ordinary, rng.choice(["price", "wage", "tax"]), 0.025, [1, -7, 250])
+    for row in rows:
+        row["total"] = row["net"] + row["tax"]
+
+    report, _ = report_on(rows)
+    assert {int(line) for line in re.findall(r"line (\d+): .*\(see ", report)} == special, report
+
+
 CHECKS = [
     check_unrelated_columns,
     check_steady_column,
     check_rare_event,
+    check_excuses,
 ]
 
 seeds = range(int(sys.argv[1]), int(sys.argv[2]) + 1) if sys.argv[1:] else range(1, 31)
