@@ -68,4 +68,5 @@
 - The category that explains the most rows goes first, and others only add what it leaves out. Rows
   are never split by two categories at once.
 - A formula that fails only in a small group stays a formula of the whole file. Breaking rows that
-  another formula accounts for are marked, and listed after the others.
+  another formula accounts for are marked, and listed after the others. That has to be a formula
+  that takes its place in those rows, and not one that holds beside it in the rest.

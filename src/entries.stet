@@ -4,6 +4,7 @@ import ./judge { Listed }
 import ./equation
 import ./finding { is_inside }
 import ./formula { true_verdict }
+import ./redundancy
 import ./sheet { Sheet }
 
 pub data Entry { listed: Listed, target: Size }
@@ -49,10 +50,22 @@ fn Entry.overlaps(self, sheet: Sheet, other: Listed) -> Bool {
   tally.supporting.size > tally.breaking.size
 }
 
-// Says whether this is another way to get the other's target, or the other with more to it.
-pub fn Entry.can_replace(self, other: Entry) -> Bool {
+// Says whether this takes the other's place in rows that break it, as another way to get its
+// target, or as the other with more to it. A formula that holds beside the other, as
+// `total = net + tax` does beside `tax = 0.2 * net`, says nothing about its breaks.
+pub fn Entry.can_replace(self, sheet: Sheet, other: Entry) -> Bool {
   columns = @listed.relation.columns()
-  @target == other.target or other.listed.relation.columns().all(column => columns.has(column))
+  if @target != other.target
+      and not other.listed.relation.columns().all(each => columns.has(each)) {
+    return false
+  }
+
+  instead = other.listed.finding.breaking.count(row => @accounts_for(sheet, row))
+  if instead == 0 { return false }
+  (rows, _) = finding.divide(sheet, @listed.finding.scope)
+  beside = rows.filter(row => @accounts_for(sheet, row) and other.accounts_for(sheet, row))
+  beside.size < instead
+    or redundancy.comes_to(sheet, @listed.relation, other.listed.relation, beside)
 }
 
 pub fn Entry.accounts_for(self, sheet: Sheet, row: Size) -> Bool {

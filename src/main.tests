@@ -182,3 +182,14 @@ test "a wrong tax isn't excused by the total that was added up from it" with sce
     expect report.contains("broken by 10.\n     line 2: ") and not report.contains("(see ")
   })
 }
+
+test "a column that's usually blank accounts for breaks, even if it's more often 0" with scenarios {
+  csv = table_of("net,fee,total", 300, row => {
+    fee = if row % 30 == 0 { noise(row, 1) } else { 0 }
+    "{noise(row, 0)},{if row % 5 == 0 { "{fee}" } else { "" }},{noise(row, 0) + fee}"
+  })
+
+  with_file(csv, () => {
+    expect run_command("in.csv").stdout.contains("by 10.\n   Another formula accounts for 10 of")
+  })
+}

@@ -29,16 +29,31 @@ pub fn is_disguised(sheet: Sheet, known: Known, proposal: Proposal) -> Bool {
 // that support it, as `paid = total` is once `paid = total - refund` is known.
 pub fn is_truncated(sheet: Sheet, known: Known, fit: Fit) -> Bool {
   var pinned = copy known
-  for column, values in sheet.columns {
-    if fit.relation.columns().has(column) { continue }
-    rows = fit.tally.supporting
-    first = rows.first_where(row => values.cells[row] is not :blank) else continue
-    is_steady =
-      rows.all(row => values.cells[row] is :blank or values.cells[row] == values.cells[first])
-    if is_steady { pin(edit pinned, sheet, column, first) }
+  for column in 0..sheet.columns.size {
+    if not fit.relation.columns().has(column) {
+      pin_if_steady(edit pinned, sheet, column, fit.tally.supporting)
+    }
   }
 
   pinned.implies(fit.relation)
+}
+
+// Says whether one formula says what the other does in these rows, for what never changes in them.
+pub fn comes_to(sheet: Sheet, relation: Relation, other: Relation, rows: [Size]) -> Bool {
+  var pinned = Known.of([relation])
+  for column in relation.columns() + other.columns() {
+    pin_if_steady(edit pinned, sheet, column, rows)
+  }
+
+  pinned.implies(other)
+}
+
+fn pin_if_steady(edit known: Known, sheet: Sheet, column: Size, rows: [Size]) {
+  cells = sheet.columns[column].cells
+  first = rows.first_where(row => cells[row] is not :blank) else return
+  if rows.all(row => cells[row] is :blank or cells[row] == cells[first]) {
+    pin(edit known, sheet, column, first)
+  }
 }
 
 // Says whether `relation` follows in nearly all the rows that support it. `splits` has formulas

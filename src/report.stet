@@ -47,8 +47,9 @@ fn describe(sheet: Sheet, entries: [Entry], at: Int, rows_to_show: Size) -> List
   }
 
   // The rows that no other formula accounts for are the ones to look at, so they come first.
-  rivals =
-    List.filled_by(entries.size, other => other).filter(other => entries[other].can_replace(entry))
+  rivals = List
+    .filled_by(entries.size, other => other)
+    .filter(other => entries[other].can_replace(sheet, entry))
   breaks = finding.breaking
     .map(row => (row, rivals.first_where(other => entries[other].accounts_for(sheet, row))))
     .sorted_by(((_, rival)) => rival is not none)
