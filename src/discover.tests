@@ -192,3 +192,12 @@ test "a long formula among columns that are nearly always zero is found" {
 
   expect formulas_in(csv) == ["refund = price * returned + postage - fee"]
 }
+
+test "a subtotal that's seldom filled in doesn't hide the mistakes in the other rows" {
+  csv = table_of("a,b,subtotal,fee,total", 200, row => {
+    (a, b, fee) = (noise(row, 0), noise(row, 1), noise(row, 2))
+    "{a},{b},{if row % 10 == 0 { "{a + b}" } else { "" }},{fee},{a + b + fee + Int(row is 7 | 33)}"
+  })
+
+  expect formulas_in(csv) == ["subtotal = a + b", "total = a + b + fee except [7, 33]"]
+}
