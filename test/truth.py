@@ -119,11 +119,33 @@ def check_excuses(rng):
     assert {int(line) for line in re.findall(r"line (\d+): .*\(see ", report)} == special, report
 
 
+def check_sparse_column(rng):
+    """Whatever an often blank column holds, each mistake in the other columns is pointed out."""
+    extra = rng.choice([
+        lambda row: row["a"],
+        lambda row: row["y"],
+        lambda row: 2 * row["y"],
+        lambda row: row["a"] + row["b"],
+        lambda row: row["y"] - row["c"],
+    ])
+    rows = [{name: money(rng) for name in "abc"} for _ in range(400)]
+    factor = rng.choice([lambda row: 1, lambda row: row["c"]])
+    for row in rows:
+        row["y"] = (row["a"] + row["b"]) * factor(row) + row["c"]
+    mistakes = spoil(rng, rows, "y", 0.02, [1, -7, 250])
+
+    filled_rate = rng.choice([0.05, 0.3, 0.6])
+    rows = [{"extra": extra(row) if rng.random() < filled_rate else "", **row} for row in rows]
+    report, entries = report_on(rows)
+    assert set().union(*(entry.breaking for entry in entries)) == mistakes, report
+
+
 CHECKS = [
     check_unrelated_columns,
     check_steady_column,
     check_rare_event,
     check_excuses,
+    check_sparse_column,
 ]
 
 seeds = range(int(sys.argv[1]), int(sys.argv[2]) + 1) if sys.argv[1:] else range(1, 31)
