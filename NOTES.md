@@ -52,7 +52,8 @@
   are listed. Terms that only mend a row together need about a dozen such rows.
 
 ## Listing
-- Of formulas that follow from each other, the simplest are listed, and then the least broken.
+- Of formulas that follow from each other, those with the fewest blank rows are listed, counting in
+  whole quarters of the rows. Then it's the simplest that were found, and then the least broken.
 - A formula is also omitted if it follows once a listed one is multiplied by a column, or once one of
   its factors is given a value, or a column that never changes in its supporting rows.
 - The column on the left is a guess. It's never also on the right, so `a * b = c * d` isn't listed.

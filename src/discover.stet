@@ -47,7 +47,8 @@ fn choose(sheet: Sheet, proposals: [Proposal], settings: Settings, edit listed: 
 
 fn screened_on(pool: Pool, subgroups: [Subgroup], settings: Settings) -> List<Proposal> {
   search.distinct(subgroups.flat_map(each => each.proposals)).filter_map(proposal => {
-    Proposal { ..proposal, break_rate: try pool.screen(proposal.relation, settings.tolerance) }
+    break_rate = try pool.screen(proposal.relation, settings.tolerance)
+    Proposal { ..proposal, break_rate, blank_rate: pool.blank_rate(proposal.relation) }
   })
 }
 

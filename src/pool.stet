@@ -112,6 +112,13 @@ pub fn Pool.screen(self, relation: Relation, tolerance: Tolerance) -> F64? {
   if tested == 0 { none } else { F64(breaks) / F64(tested) }
 }
 
+// Estimates the share of rows that a relation can't be tested on.
+pub fn Pool.blank_rate(self, relation: Relation) -> F64 {
+  var complete = BitSet().complement(@rows.size)
+  for column in relation.columns() { complete.retain_all(@columns[column].filled) }
+  F64(@rows.size - complete.count()) / F64(@rows.size)
+}
+
 // Removes a random position from the set, and returns it.
 pub fn Pool.pick(self, edit positions: BitSet, edit rng: Rng) -> Size? {
   position = try (positions.first_from(rng.below(@rows.size)) else positions.first_from(0))

@@ -63,7 +63,8 @@ pub fn complete(
     longer = judge.fit(sheet, proposal, rows, settings) else continue
     if not improves(sheet, longer, on: fit) { continue }
     break_rate = F64(longer.tally.breaking.size) / F64(longer.tally.tested())
-    return :replaced(Proposal { ..proposal, break_rate })
+    blank_rate = F64(longer.tally.blanks) / F64(rows.size)
+    return :replaced(Proposal { ..proposal, break_rate, blank_rate })
   }
 
   :accepted(fit)

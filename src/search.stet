@@ -15,11 +15,13 @@ pub data Proposal {
   relation: Relation,
   sample: List<Size>,  // The rows that produced it.
   break_rate: F64,     // An estimate.
+  blank_rate: F64 = 0.0,
 }
 
-// A key that sorts the simplest first, then the least broken, and then the furthest left.
-pub fn Proposal.preference(self) -> (Int, F64, List<Size>) {
-  (@relation.complexity(), @break_rate, @relation.columns())
+// A key that sorts the simplest first, then the least broken, and then the furthest left. But a
+// formula can't point out a row where it's blank, so it waits for each quarter of such rows.
+pub fn Proposal.preference(self) -> (F64, Int, F64, List<Size>) {
+  ((4.0 * @blank_rate).floor(), @relation.complexity(), @break_rate, @relation.columns())
 }
 
 // Samples of one width. The batches don't depend on the number of cores, so nor does the result.
@@ -78,7 +80,8 @@ fn run(pool: Pool, settings: Settings, batch: Batch, seed: Int) -> List<Proposal
       }
 
       break_rate = pool.screen(relation, settings.tolerance) else continue
-      proposals[relation] = Proposal { relation, sample: drawn.rows, break_rate }
+      blank_rate = pool.blank_rate(relation)
+      proposals[relation] = Proposal { relation, sample: drawn.rows, break_rate, blank_rate }
     }
   }
 
