@@ -201,3 +201,9 @@ test "a subtotal that's seldom filled in doesn't hide the mistakes in the other 
 
   expect formulas_in(csv) == ["subtotal = a + b", "total = a + b + fee except [7, 33]"]
 }
+
+test "a few rows of flags have no formulas, however often they're repeated" {
+  set_time_limit(180s)
+  header = List.filled_by(8, column => "f{column}").join(",")
+  expect formulas_in(table_of(header, 100, row => noise_line(row % 10, 8, 2))).is_empty()
+}
