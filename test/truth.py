@@ -140,12 +140,38 @@ def check_sparse_column(rng):
     assert set().union(*(entry.breaking for entry in entries)) == mistakes, report
 
 
+def check_repeated_rows(rng):
+    """Noise has no formulas, if its rows are copied, or if a join puts them beside other columns."""
+    is_joined = rng.random() < 0.5
+    most = rng.choice([4, 9] if is_joined else [1, 2, 4])
+    records = [{f"x{n}": rng.randint(0, most) for n in range(10)} for _ in range(rng.randint(8, 14))]
+    rows = rng.choices(records, k=300)
+    if is_joined:
+        rows = [{"id": at, "amount": money(rng), **row} for at, row in enumerate(rows)]
+    report, entries = report_on(rows)
+    assert not entries, report
+
+
+def check_few_values(rng):
+    """Rows also repeat where there are few values to choose from, and those formulas are real."""
+    rate = rng.choice([0.2, 0.5])
+    flags = [f"flag{n}" for n in range(rng.randint(3, 5))]
+    terms = rng.choice([{(name,): 1 for name in flags}, {tuple(flags[:2]): 1}])
+    rows = [{name: int(rng.random() < rate) for name in flags} for _ in range(1000)]
+    rows = [{**row, "y": evaluate(terms, row)} for row in rows]
+    if rng.random() < 0.5:
+        rows = [{"amount": money(rng), **row} for row in rows]
+    expect_one_formula(rows, {"y"}.union(*terms), set())
+
+
 CHECKS = [
     check_unrelated_columns,
     check_steady_column,
     check_rare_event,
     check_excuses,
     check_sparse_column,
+    check_repeated_rows,
+    check_few_values,
 ]
 
 seeds = range(int(sys.argv[1]), int(sys.argv[2]) + 1) if sys.argv[1:] else range(1, 31)
