@@ -14,6 +14,9 @@
   from: the first sample, with substitutes for any that the term leaves blank, and one mended row
   for each new term. The other mended rows count as support, though they helped to choose the term. Otherwise a rare
   refund could never be confirmed.
+- Are repeated rows copies, or separate evidence? The file can't always say. We believe a formula
+  whose left side takes three more values than it has terms, so that a short price list keeps its
+  formulas. So four or five records of small numbers, repeated in one group, can still fit by luck.
 
 ## Rules that must always hold
 1. The numbers of rows that support and break a formula are exact, and cover the whole file.
@@ -40,7 +43,8 @@
 ## Support
 - The supporting rows outside the sample must be varied enough to give the same formula themselves.
 - Repeated rows prove nothing. A formula needs three more different rows than it has terms on its
-  right, so a link between two columns of two or three values each isn't reported.
+  right, so a link between two columns of two or three values each isn't reported. Where its left
+  side has few values, rows that look copied or joined from a short table count for less.
 - A formula is refused if luck could explain it, given how many columns there are to choose from.
   A sum of two columns needs about seven rows, and a formula among flags needs dozens.
 - Where a term isn't at its usual value, three rows must support the formula for each that breaks

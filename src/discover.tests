@@ -207,3 +207,12 @@ test "a few rows of flags have no formulas, however often they're repeated" {
   header = List.filled_by(8, column => "f{column}").join(",")
   expect formulas_in(table_of(header, 100, row => noise_line(row % 10, 8, 2))).is_empty()
 }
+
+test "a short price list keeps its formula when it's joined to many orders" {
+  csv = table_of("order,cost,margin,price", 100, row => {
+    (cost, margin) = (noise(row % 6, 0), noise(row % 6, 1))
+    "{row},{cost},{margin},{cost + margin}"
+  })
+
+  expect formulas_in(csv) == ["price = cost + margin"]
+}

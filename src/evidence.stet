@@ -1,5 +1,6 @@
 // Decides whether the rows that support a formula really say something. Any few rows fit some
 // formula, and so do any number of repeated rows, or rows of zeros.
+import ./copies
 import ./equation
 import ./formula { Formula, Part, Tally, Term }
 import ./modular { Residue }
@@ -122,12 +123,17 @@ fn beats_chance(sheet: Sheet, terms: [Term], tally: Tally) -> Bool {
   choices_of_columns = F64(terms.sum(term => term.columns().size)) * F64(sheet.columns.size).ln()
   choices_of_weights = F64(terms.size - 1) * surprise(1, tally.supporting.size)
   choices_of_breaks = breaks - log_ratio(breaks, tested)
-  needed = choices_of_columns + choices_of_weights + choices_of_breaks - max_formula_chance.ln()
+  needed = choices_of_columns + choices_of_weights - max_formula_chance.ln()
   equation.possible_targets(terms).any(target => {
     var counts = Map<Residue, Int>(), total = 0.0
     for row in tally.supporting { counts.increment(cell(sheet, target, row)) }
     for _, count in counts { total += F64(count) * surprise(count, tally.supporting.size) }
-    total > needed
+    if total - choices_of_breaks <= needed { return false }
+
+    // Luck seldom hits so many different values, so a price list is believed however it's copied.
+    if counts.size >= terms.size - 1 + extra_distinct_rows { return true }
+    fresh_share = copies.fresh_share(sheet, terms, target, tally.supporting)
+    fresh_share * (total - choices_of_breaks) > needed
   })
 }
 

@@ -143,13 +143,20 @@ def check_sparse_column(rng):
 def check_repeated_rows(rng):
     """Noise has no formulas, if its rows are copied, or if a join puts them beside other columns."""
     is_joined = rng.random() < 0.5
-    most = rng.choice([4, 9] if is_joined else [1, 2, 4])
-    records = [{f"x{n}": rng.randint(0, most) for n in range(10)} for _ in range(rng.randint(8, 14))]
+    most = rng.choice([1, 2, 4, 9])
+    names = [f"x{n}" for n in range(10)]
+    records = [{name: rng.randint(0, most) for name in names} for _ in range(rng.randint(8, 14))]
     rows = rng.choices(records, k=300)
     if is_joined:
         rows = [{"id": at, "amount": money(rng), **row} for at, row in enumerate(rows)]
     report, entries = report_on(rows)
-    assert not entries, report
+
+    # The four or five records of one group can still fit by luck, as NOTES.md says.
+    for entry in entries:
+        columns = set().union(*entry.zero_sum)
+        supporting = [rows[line - 2] for line in entry.supporting & entry.scope]
+        different = {tuple(row[name] for name in columns) for row in supporting}
+        assert " where " in entry.title and len(different) <= 5, report
 
 
 def check_few_values(rng):
