@@ -130,3 +130,9 @@ test "a code's formulas aren't listed again with the code as a term" {
   expect formulas_in(csv)
     == ["y = x where code is 0", "y = x + 1 where code is 1", "y = z where code is 2"]
 }
+
+test "a code that's a word among numbers is a group of its own, and isn't called blank" {
+  csv = taxed(90, row => [("X", 8), ("1", 20), ("2", 20)][row % 3])
+  expect formulas_in(csv)
+    == ["tax = 0.2 * net where region is 1 or 2 except [13]", "tax = 0.08 * net where region is X"]
+}
