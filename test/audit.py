@@ -85,7 +85,7 @@ class Entry:
         for line, row in enumerate(rows, start=2):
             if not category or label_of(row[category]) in labels:
                 self.scope.add(line)
-            if any(row[name] == "" for name in needed):
+            if any(isinstance(label_of(row[name]), str) for name in needed):  # Blank, or text.
                 continue
             recorded, expected = Fraction(row[target]), evaluate(terms, row)
             if recorded == expected:

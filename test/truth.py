@@ -171,6 +171,21 @@ def check_few_values(rng):
     expect_one_formula(rows, {"y"}.union(*terms), set())
 
 
+def check_codes(rng):
+    """Each value of a category gets its formula under its own name, be it a number or a word."""
+    choices = ["0", "1", "7", "2.5", "-3", "X", "9A", "no code", "1-2", ""]
+    codes = rng.sample(choices, rng.randint(3, 7))
+    rates = dict(zip(codes, rng.sample([11, 29, 61, 137, 311, 701, 1583], len(codes))))
+    rows = []
+    for code in codes * 20:
+        net = money(rng)
+        rows.append({"code": code, "net": net, "tax": net * rates[code]})
+
+    report, entries = report_on(rows, *rng.choice([[], ["--by", "code"]]))
+    explained = set().union(*(entry.supporting & entry.scope for entry in entries))
+    assert len(explained) == len(rows), report
+
+
 CHECKS = [
     check_unrelated_columns,
     check_steady_column,
@@ -179,6 +194,7 @@ CHECKS = [
     check_sparse_column,
     check_repeated_rows,
     check_few_values,
+    check_codes,
 ]
 
 seeds = range(int(sys.argv[1]), int(sys.argv[2]) + 1) if sys.argv[1:] else range(1, 31)
