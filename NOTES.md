@@ -66,7 +66,9 @@
   JSON's escapes, if it has a space, a quote or a control character, or is the word blank.
 
 ## Splitting
-- A blank is a group of its own, as in "where coupon is blank".
+- A blank is a group of its own, as in "where coupon is blank". So is each word among numeric codes,
+  and with over 50 such words, the column is only tried if `--by` names it.
+- Numeric codes are grouped by value, so 01 and 1 are one group, and so are 1.1 and 1.10.
 - One group must confirm a formula by itself, and do clearly better than the groups where it fails.
   Other groups where it holds then share its entry, however small they are.
 - A group's constant, such as `tax = 0`, is listed only where a formula for that column fails.

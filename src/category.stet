@@ -1,4 +1,5 @@
 // The columns that the rows can be split by.
+import bitset { BitSet }
 import ./rearrange
 import ./sheet { Cell, Labels, Sheet }
 
@@ -27,10 +28,7 @@ pub fn categories(sheet: Sheet, names: [Text]) -> List<Category> {
   var found = sheet.labels.map(labels => of_labels(labels))
   for at, column in sheet.columns {
     if names.is_empty() or names.has(column.name) {
-      found.push(
-        of_numbers(sheet, at, if names.is_empty() { max_codes } else { sheet.lines.size })
-          else continue
-      )
+      found.push(of_numbers(sheet, at, is_named: not names.is_empty()) else continue)
     }
   }
 
@@ -46,15 +44,22 @@ pub fn categories(sheet: Sheet, names: [Text]) -> List<Category> {
 }
 
 fn of_labels(labels: Labels) -> Category {
-  groups = labels.rows.map((label, rows) => Group { label, rows })
-  Category { name: labels.name, column: none, groups: groups.sorted_by(group => group.label) }
+  Category { name: labels.name, column: none, groups: sorted_groups(labels.rows) }
 }
 
-fn of_numbers(sheet: Sheet, column: Size, max_groups: Int) -> Category? {
+fn of_numbers(sheet: Sheet, column: Size, is_named: Bool) -> Category? {
+  var rows_by_text = Map<Text, List<Size>>(), stray_rows = BitSet()
+  for stray in sheet.columns[column].strays {
+    rows_by_text.get_or_insert(stray.text, []).push(stray.row)
+    stray_rows.add(stray.row)
+    if rows_by_text.size > max_labels and not is_named { return none }
+  }
+
   var rows_by_cell = Map<Cell, List<Size>>()
   for row, cell in sheet.columns[column].cells {
+    if stray_rows.has(row) { continue }
     rows_by_cell.get_or_insert(cell, []).push(row)
-    if rows_by_cell.size > max_groups { return none }
+    if rows_by_cell.size > max_codes and not is_named { return none }
   }
 
   var groups = rows_by_cell.map((_, rows) => {
@@ -62,5 +67,10 @@ fn of_numbers(sheet: Sheet, column: Size, max_groups: Int) -> Category? {
   })
 
   groups.sort_by(group => group.label.to_float() else F64.infinity())
+  groups.append(sorted_groups(rows_by_text))
   Category { name: sheet.columns[column].name, column, groups }
+}
+
+fn sorted_groups(rows_by_label: Map<Text, List<Size>>) -> List<Group> {
+  rows_by_label.map((label, rows) => Group { label, rows }).sorted_by(group => group.label)
 }

@@ -4,7 +4,7 @@ import printf
 import ./category { max_labels }
 import ./field
 import ./formula { true_units }
-import ./sheet { Cell, Column, Labels, Sheet }
+import ./sheet { Cell, Column, Labels, Sheet, Stray }
 
 const separators: List<csv.Separator> = [';', '\t', '|', ',']
 
@@ -74,7 +74,7 @@ fn parse(text: Str, options: Options) -> Sheet {
   var row: Size = 0
   each_row(text, separator, (_, cells) => {
     for at, edit column in columns {
-      with_point(cells[at], options, plain => add_cell(edit column, plain))
+      with_point(cells[at], options, plain => add_cell(edit column, plain, cells[at]))
     }
 
     for at, edit column in labels { column.rows.get_or_insert(cells[at].trim(), []).push(row) }
@@ -141,7 +141,8 @@ spec fn is_read_from(cell: Cell, text: Str, places: Size) -> Bool {
   cell is not :blank and number.is_units(true_units(cell), places)
 }
 
-fn add_cell(edit column: Column, cell: Str) {
+// `original` is the cell before any decimal comma was converted.
+fn add_cell(edit column: Column, cell: Str, original: Str) {
   claim column.places == old column.places
   claim column.cells.last() is some(added)
     and column.cells == old column.cells + [added]
@@ -151,7 +152,7 @@ fn add_cell(edit column: Column, cell: Str) {
     :blank => column.cells.push(:blank)
     :number(number) => column.cells.push(field.to_cell(number, column.places))
     :text => {
-      column.strays.push(column.cells.size)
+      column.strays.push(Stray { row: column.cells.size, text: original.trim() })
       column.cells.push(:blank)
     }
   }

@@ -65,7 +65,8 @@ test "a missing value is a blank, and never a zero" {
 
 test "text among numbers is a blank, and is noted" {
   column = read("x\n1\n{each("oops", "$5", "1 000", "inf", "1e999999999")}\n3\n").columns[0]
-  expect column.cells == [:small(1), :blank, :small(3)] and column.strays == [1]
+  expect column.cells == [:small(1), :blank, :small(3)]
+  expect column.strays.map(stray => stray.row) == [1]
 }
 
 test "a column that's mostly text, or empty, isn't numeric" {

@@ -20,7 +20,7 @@ fn summary(sheet: Sheet, categories: [Category]) -> List<Text> {
   var lines: List<Text> = ["Read {rows}, with {sheet.columns.size.with_noun("numeric column")}."]
   if not sheet.other_names.is_empty() { lines.push("Not numeric: {sheet.other_names.join(", ")}.") }
   for column in sheet.columns {
-    first = column.strays.first() else continue
+    first = column.strays.first()?.row else continue
     cells = column.strays.size.with_noun("cell")
     lines.push("Text counts as blank in {cells} of {column.name}, from line {sheet.lines[first]}.")
   }

@@ -8,8 +8,11 @@ pub data Column {
   name: Text,
   places: Size,  // The column's unit is 10^-places.
   cells: List<Cell> = [],
-  strays: List<Size> = [],  // The rows whose cells held text. They count as blanks.
+  strays: List<Stray> = [],
 }
+
+// Text in a numeric column. It's a blank to a formula, but it can still name a group.
+pub data Stray { row: Size, text: Text }
 
 // A column of text, with the rows that hold each value.
 pub data Labels { name: Text, rows: Map<Text, List<Size>> = Map() }
