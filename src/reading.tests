@@ -114,3 +114,8 @@ test "no two columns get the same name" {
   header = List.filled_by(4, _ => choices[each(0..6)]).join(",")
   expect Set.of(read("{header}\n1,2,3,4\n").columns.map(column => column.name)).size == 4
 }
+
+test "a byte-order mark is no part of the first name, even in a file that isn't all UTF-8" {
+  bytes = concat(["\u{feff}{each("a", `"a"`)},note\n1,caf", [each(u8('e'), 0xe9)]])
+  expect read_sheet(bytes).columns[0].name == "a"
+}
