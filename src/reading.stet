@@ -39,8 +39,9 @@ pub fn read_sheet(take bytes: List<u8>, options: Options = Options {}) -> Sheet 
 // Old exports are often in Latin-1, which any bytes can be read as.
 fn decode(take bytes: List<u8>) -> Text {
   if bytes.utf8() is not none { return bytes.into_text() else panic("it's UTF-8") }
+  unmarked = bytes.strip_prefix("\u{feff}") else bytes[..]  // A byte-order mark.
   var text = ""
-  for byte in bytes { text.push_char(Char(byte)) }
+  for byte in unmarked { text.push_char(Char(byte)) }
   text
 }
 
