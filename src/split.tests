@@ -136,3 +136,13 @@ test "a code that's a word among numbers is a group of its own, and isn't called
   expect formulas_in(csv)
     == ["tax = 0.2 * net where region is 1 or 2 except [13]", "tax = 0.08 * net where region is X"]
 }
+
+test "what follows from two formulas isn't listed for a group, even where it stands out" {
+  csv = table_of("kind,a,b,c", 600, row => {
+    kind = if row < 12 { 1 } else if row < 24 { 2 } else { 0 }
+    (a, base) = (noise(row, 0), noise(row, Int(kind == 1)))
+    "k{kind},{a},{base + 1},{if kind == 2 { noise(row, 2) } else { 2 * base }}"
+  })
+
+  expect not formulas_in(csv).any(text => text.contains(" where "))
+}
