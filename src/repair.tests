@@ -160,3 +160,12 @@ test "a quantity that's nearly always 1 is a factor, even if free items come in 
 
   expect formulas_in(csv) == ["total = price * quantity"]
 }
+
+test "a rate that's usually blank, and often 1, still gets its formula" {
+  csv = table_of("amount,rate,paid", 400, row => {
+    rate = 1 + rare(row, 25, 1)
+    "{noise(row, 0)},{if row % 25 is 1 | 2 | 3 { "{rate}" } else { "" }},{noise(row, 0) * rate}"
+  })
+
+  expect formulas_in(csv).has("paid = amount * rate")
+}
