@@ -78,6 +78,27 @@ def check_steady_column(rng):
     expect_one_formula(rows, [*names, "s", "y"], mistakes)
 
 
+def check_often_blank_column(rng):
+    """If a steady column is often left blank, any row where it changes is still accounted for."""
+    formula = rng.choice([
+        lambda a, b, s: a + s,
+        lambda a, b, s: a * s,
+        lambda a, b, s: a * s + b,
+        lambda a, b, s: (a + b) * s,
+    ])
+    filled_rate = rng.choice([0.03, 0.1, 0.3, 0.9])
+    rows = []
+    for at in range(600):
+        a, b, s = money(rng), money(rng), money(rng) if at % 30 == 0 else 1
+        is_filled = s != 1 or rng.random() < filled_rate
+        rows.append({"a": a, "b": b, "s": s if is_filled else "", "y": formula(a, b, s)})
+
+    report, entries = report_on(rows)
+    changed = set(range(2, 602, 30))
+    assert any(changed <= entry.supporting & entry.scope for entry in entries), report
+    assert all("(see " in line for line in report.splitlines() if " line " in line), report
+
+
 def check_rare_event(rng):
     """Some columns are 0 except in a few rows, where all are set. Any formula may apply there."""
     rare = [f"rare{n}" for n in range(rng.randint(1, 3))]
@@ -189,6 +210,7 @@ def check_codes(rng):
 CHECKS = [
     check_unrelated_columns,
     check_steady_column,
+    check_often_blank_column,
     check_rare_event,
     check_excuses,
     check_sparse_column,
