@@ -59,7 +59,8 @@
 - Of formulas that follow from each other, those with the fewest blank rows are listed, counting in
   whole quarters of the rows. Then it's the simplest that were found, and then the least broken.
 - A formula is also omitted if it follows once a listed one is multiplied by a column, or once one of
-  its factors is given a value, or a column that never changes in its supporting rows.
+  its factors is given a value, or a column that never changes in its supporting rows. It stays if
+  the factor's other values explain the listed one's breaks.
 - The column on the left is a guess. It's never also on the right, so `a * b = c * d` isn't listed.
 - A column that never changes is named in the summary, and is in no formula.
 - A name that isn't one word is put in brackets, with each `]` doubled. A label is put in quotes, with

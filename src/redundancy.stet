@@ -2,7 +2,8 @@
 import ./evidence { spread }
 import ./judge { Fit, Listed }
 import ./known { Known }
-import ./modular
+import ./modular { Residue }
+import ./pool { Pool }
 import ./relation { Relation }
 import ./search { Proposal }
 import ./sheet { Cell, Sheet }
@@ -18,11 +19,27 @@ pub fn is_disguised(sheet: Sheet, known: Known, proposal: Proposal) -> Bool {
   for row in proposal.sample {
     for column in proposal.relation.factors() {
       is_new = tried.add((column, sheet.cell(column, row)))
-      if is_new and follows_with(sheet, known, proposal.relation, column, row) { return true }
+      if is_new
+          and follows_with(sheet, known, proposal.relation, column, row)
+          and not mends_known(sheet, known, proposal, column, row) {
+        return true
+      }
     }
   }
 
   false
+}
+
+// Says whether giving the factor this row's value leaves a known formula, which most of the
+// sample's rows with another value break. So `paid = amount * rate` is news beside `paid = amount`.
+fn mends_known(sheet: Sheet, known: Known, proposal: Proposal, factor: Size, row: Size) -> Bool {
+  value = value_at(sheet, factor, row) else panic("a sample has no blank")
+  shorter = proposal.relation.with_value(factor, value) else return false
+  if not known.implies(shorter) { return false }
+  others = proposal.sample.filter(other => sheet.cell(factor, other) != sheet.cell(factor, row))
+  pool = Pool(sheet, others)
+  errors = List.filled_by(others.size, position => pool.residual(shorter, position))
+  2 * errors.count(error => error != 0) > others.size
 }
 
 // Says whether a formula is a known one with the columns left off that never change in the rows
@@ -104,11 +121,10 @@ fn follows_with(sheet: Sheet, known: Known, relation: Relation, column: Size, ro
 
 // Adds that the column has the value that it has in this row, unless that's blank.
 fn pin(edit known: Known, sheet: Sheet, column: Size, row: Size) {
-  units = modular.of_cell(sheet.cell(column, row)) else return
-  known.add(
-    Relation.fixing(
-      :column(column),
-      modular.multiply(units, modular.unit_of(sheet.columns[column])),
-    )
-  )
+  known.add(Relation.fixing(:column(column), value_at(sheet, column, row) else return))
+}
+
+fn value_at(sheet: Sheet, column: Size, row: Size) -> Residue? {
+  units = try modular.of_cell(sheet.cell(column, row))
+  modular.multiply(units, modular.unit_of(sheet.columns[column]))
 }

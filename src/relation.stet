@@ -28,15 +28,35 @@ pub fn Relation.fixing(term: Term, value: Residue) -> Relation {
   ])
 }
 
-// Adds a multiple of another relation, which mustn't cancel all of this one.
-pub fn Relation.plus(self, factor: Residue, other: Relation) -> Relation {
-  var weights = Map.of(@parts, part => (part.term, part.weight))
-  for part in other.parts {
+// Adds up the parts that have the same term. Returns none if they all cancel.
+fn collect(parts: [Weighted]) -> Relation? {
+  var weights = Map<Term, Residue>()
+  for part in parts {
     edit weight = weights.get_or_insert(part.term, 0)
-    weight = modular.add(weight, modular.multiply(factor, part.weight))
+    weight = modular.add(weight, part.weight)
   }
 
+  if weights.all((_, weight) => weight == 0) { return none }
   Relation(weights.map((term, weight) => Weighted { term, weight }))
+}
+
+// Adds a multiple of another relation, which mustn't cancel all of this one.
+pub fn Relation.plus(self, factor: Residue, other: Relation) -> Relation {
+  added =
+    other.parts.map(part => Weighted { ..part, weight: modular.multiply(factor, part.weight) })
+  collect(@parts + added) else panic("the other isn't a multiple of this")
+}
+
+// Puts a value in the place of a column. Returns none if the relation then says nothing.
+pub fn Relation.with_value(self, column: Size, value: Residue) -> Relation? {
+  collect(@parts.map(part => {
+    columns = part.term.columns()
+    factor = modular.power(value, u64(columns.count(each => each == column)))
+    Weighted {
+      term: Term.of(columns.filter(each => each != column)),
+      weight: modular.multiply(part.weight, factor),
+    }
+  }))
 }
 
 // Multiplies a relation that has no products by a sum of other columns, or of those and a constant.
