@@ -2,6 +2,7 @@
 import ./judge { Fit }
 import ./known { Known }
 import ./redundancy
+import ./relation { Relation }
 import ./repair
 import ./search { Proposal }
 import ./settings { Settings }
@@ -36,11 +37,13 @@ pub fn examine(
 }
 
 // Visits the simplest first, so that it's their consequences that are left out. If `visit` returns
-// a proposal, that joins the queue.
+// a proposal, that joins the queue, but only once, since a repair needn't make a formula longer.
 pub fn in_order(candidates: [Candidate], visit: fn(Candidate) -> Proposal?) {
   var queue = candidates.sorted_by(each => each.proposal.preference()).reversed()
+  var added = Set<(Size, Relation)>()
   while queue.pop() is some(candidate) {
     proposal = visit(candidate) else continue
+    if not added.add((candidate.group, proposal.relation)) { continue }
     at = queue.partition_point(each => each.proposal.preference() > proposal.preference())
     queue.insert(at, Candidate { group: candidate.group, proposal })
   }
