@@ -12,11 +12,22 @@
   them than support it. Two entries whose rows only overlap can both stay.
 - Which rows "produced" a formula that gained a term? We count the rows that its coefficients came
   from: the first sample, with substitutes for any that the term leaves blank, and one mended row
-  for each new term. The other mended rows count as support, though they helped to choose the term. Otherwise a rare
-  refund could never be confirmed.
+  for each new term. The other mended rows count as support, though they helped to choose the term.
+  Otherwise a rare refund could never be confirmed.
 - Are repeated rows copies, or separate evidence? The file can't always say. We believe a formula
   whose left side takes three more values than it has terms, so that a short price list keeps its
   formulas. So four or five records of small numbers, repeated in one group, can still fit by luck.
+- Should floating-point noise be forgiven? We say no, so a column that a program added up in floats,
+  as in 0.30000000000000004, usually gets no formula, and the report doesn't say why.
+- Is a year's total of twelve months a "short" formula? By default we stop at 8 terms, so it takes
+  `--terms 12`. Nor is a text column of 51 states tried without `--by`. The report hints at neither.
+- Should `1,234.50`, `$5` and `(12.00)` be numbers? We read them as text, and the summary says so.
+- Should `total = 9.99 * quantity` be listed if the quantity is only ever 1, 2 or 3? And that seven
+  weekday flags add up to 1? We list neither, since they have too few different rows.
+- Does the tolerance apply to each group, or to an entry that groups share? We round it up for each
+  group, so an entry for many small groups can have more breaks than `--tolerance` suggests.
+- Should a row be pointed out if it only breaks an omitted formula? We say no. So if a subtotal is
+  blank in under a quarter of the rows, a wrong total in one of those rows can go unseen.
 
 ## Rules that must always hold
 1. The numbers of rows that support and break a formula are exact, and cover the whole file.
@@ -48,23 +59,25 @@
 - A formula is refused if luck could explain it, given how many columns there are to choose from.
   A sum of two columns needs about seven rows, and a formula among flags needs dozens.
 - Where a term isn't at its usual value, three rows must support the formula for each that breaks
-  it. So two columns that are nearly always zero aren't called equal.
+  it. So two columns that are nearly always zero aren't called equal, and six mistakes can sink a
+  formula whose left side is zero in all but 16 other rows.
 - In a formula that has breaks, a term that matters in only a few rows has to beat luck in those
-  rows. Two refunds of different amounts are usually enough, and two rows that are a cent off aren't.
+  rows. Two refunds of different amounts are usually enough, and two rows that are a cent off
+  aren't.
 - If more terms or factors mend a formula's breaks, as a rare refund may, or a quantity that's
   usually 1, the longer formula is listed in its place. If a new column is blank in most rows, both
-  are listed. Terms that only mend a row together need about a dozen such rows.
+  are listed. Terms that only mend a row together need at least eight such rows, and often more.
 
 ## Listing
 - Of formulas that follow from each other, those with the fewest blank rows are listed, counting in
   whole quarters of the rows. Then it's the simplest that were found, and then the least broken.
-- A formula is also omitted if it follows once a listed one is multiplied by a column, or once one of
-  its factors is given a value, or a column that never changes in its supporting rows. It stays if
-  the factor's other values explain the listed one's breaks.
+- A formula is also omitted if it follows once a listed one is multiplied by a column, or once one
+  of its factors is given a value, or a column that never changes in its supporting rows. It stays
+  if the factor's other values explain the listed one's breaks.
 - The column on the left is a guess. It's never also on the right, so `a * b = c * d` isn't listed.
 - A column that never changes is named in the summary, and is in no formula.
-- A name that isn't one word is put in brackets, with each `]` doubled. A label is put in quotes, with
-  JSON's escapes, if it has a space, a quote or a control character, or is the word blank.
+- A name that isn't one word is put in brackets, with each `]` doubled. A label is put in quotes,
+  with JSON's escapes, if it has a space, a quote or a control character, or is the word blank.
 
 ## Splitting
 - A blank is a group of its own, as in "where coupon is blank". So is each word among numeric codes,

@@ -53,7 +53,8 @@ read, and 3 if the report couldn't be written.
 1. Elimination on many random blocks of rows and columns proposes formulas (src/search.stet). It
    works modulo a large prime, for speed.
 2. Simplest first, each proposal that doesn't follow from those before it is solved again in exact
-   numbers, and tested on every row (src/examine.stet).
+   numbers, and tested on every row (src/examine.stet). Before any row is blamed, it looks for a
+   missing term or factor (src/repair.stet).
 3. The same is done in each group of each category, for what the whole file's formulas leave out
    (src/split.stet).
 4. A last pass, in exact numbers, omits any formula that still follows from the others
@@ -85,14 +86,18 @@ These are proved, for any table and any formula, in a run that doesn't crash:
 
 These are checked on every run, by checks that are proved right. A formula that fails one is omitted.
 - At least three rows outside its sample support each formula, in the groups that it's listed for.
+  That they aren't mere copies, or rows of zeros, is only tested.
 - No formula is a weighted sum of other listed formulas that apply to its rows, with any fractions
   for weights. It's only tested that this check omits nothing else.
 
-The rest is only tested: finding formulas, telling them from luck, choosing splits, giving the same
-report each time, and the further omissions in NOTES.md, which are decided modulo the prime. So a
-formula can be missed where numbers differ by a multiple of 2^61 - 1.
+The rest is only tested: finding formulas, telling them from luck, choosing splits, choosing which
+formula accounts for another's breaks, giving the same report each time, and the further omissions
+in NOTES.md, which are decided modulo the prime. So a formula can be missed where numbers differ by
+a multiple of 2^61 - 1. And a listed formula's counts are right, but it may not be the one that made
+the column: where several columns seldom change, a near miss can be listed, and blame good rows.
 
 test/audit.py parses a printed report, and uses Python's fractions to count each formula again and
 to see that none follows from the others. test/recount.py runs it on exports with known formulas, and
 test/shapes.py on 200 tables of random shapes. In the half of those with no blanks or mistakes, each
-planted formula also has to follow from the report.
+planted formula also has to follow from the report. test/truth.py draws tables with rare, steady,
+blank and repeated values, and checks which formulas are listed and which rows are blamed.

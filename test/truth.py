@@ -162,7 +162,7 @@ def check_sparse_column(rng):
 
 
 def check_repeated_rows(rng):
-    """Noise has no formulas, if its rows are copied, or if a join puts them beside other columns."""
+    """Noise has no formulas, if its rows are copied, or a join puts them beside other columns."""
     is_joined = rng.random() < 0.5
     most = rng.choice([1, 2, 4, 9])
     names = [f"x{n}" for n in range(10)]
