@@ -169,3 +169,15 @@ test "a rate that's usually blank, and often 1, still gets its formula" {
 
   expect formulas_in(csv).has("paid = amount * rate")
 }
+
+test "an unrelated flag isn't made a factor of a difference that's nearly always zero" {
+  csv = table_of("total,refund,paid,flag", 1000, row => {
+    (total, refund) = (noise(row, 0), rare(row, 50, 1))
+    mistake = if row % 100 == 7 { noise(row, 2) } else { 0 }
+    flag = Int(row % 50 == 1 and row > 1 or row % 50 != 1 and noise(row, 3, 3) > 1)
+    "{total + mistake},{refund},{total - refund},{flag}"
+  })
+
+  mistakes = List.filled_by(10, at => 100 * at + 7)
+  expect formulas_in(csv) == ["total = refund + paid except {mistakes}"]
+}
