@@ -49,6 +49,21 @@ def check_unrelated_columns(rng):
     expect_one_formula(rows, ["net", "tax", "total"], mistakes, "--tolerance", "20")
 
 
+def check_unrelated_flags(rng):
+    """Nor does a common flag get into a formula, by switching off a part that's usually zero."""
+    rate = rng.choice([0.6, 0.75, 0.9])
+    rows = []
+    for at in range(1000):
+        total, refund = money(rng), money(rng) * (at % 50 == 0)
+        flags = {f"flag{n}": int(rng.random() < rate) for n in range(10)}
+        rows.append({"total": total, "refund": refund, "paid": total - refund, **flags})
+
+    ordinary = [row for row in rows if not row["refund"]]
+    spoil(rng, ordinary, "total", 0.015, [1, -7, 250])
+    wrong = {at + 2 for at, row in enumerate(rows) if row["total"] != row["paid"] + row["refund"]}
+    expect_one_formula(rows, ["total", "refund", "paid"], wrong)
+
+
 def check_steady_column(rng):
     """A column that seldom changes is in its formula, and the rows where it does aren't blamed."""
     names, formula = rng.choice([
@@ -209,6 +224,7 @@ def check_codes(rng):
 
 CHECKS = [
     check_unrelated_columns,
+    check_unrelated_flags,
     check_steady_column,
     check_often_blank_column,
     check_rare_event,
