@@ -58,6 +58,15 @@ pub fn stands_out(group: Tally, support_elsewhere: Int, breaks_elsewhere: Int) -
     > -max_group_chance.ln()
 }
 
+// Says whether a column that's unusual at this rate is so in too many of some rows for luck, even
+// with every column to choose from. This is Chernoff's bound too.
+pub fn is_too_often(sheet: Sheet, unusual: Int, rows: Int, rate: F64) -> Bool {
+  expected = rate * F64(rows)
+  F64(unusual) > expected
+    and log_ratio(F64(unusual), expected) + log_ratio(F64(rows - unusual), F64(rows) - expected)
+      > F64(sheet.columns.size).ln() - max_formula_chance.ln()
+}
+
 fn log_ratio(seen: F64, expected: F64) -> F64 {
   if seen == 0.0 { 0.0 } else { seen * (seen / expected).ln() }
 }

@@ -14,14 +14,14 @@ const examples_to_try = 40
 // All that it adds is then "either that column has this value, or a linear relation holds", which
 // gives no column a formula. Where `rate` is only ever 0.05 or 0.2, `tax = rate * net` can be
 // turned around into `net = 25 * tax - 100 * rate * tax`, which is of this kind.
-pub fn is_disguised(sheet: Sheet, known: Known, proposal: Proposal) -> Bool {
+pub fn is_disguised(sheet: Sheet, known: Known, proposal: Proposal, rows: [Size]) -> Bool {
   var tried = Set<(Size, Cell)>()
   for row in proposal.sample {
     for column in proposal.relation.factors() {
       is_new = tried.add((column, sheet.cell(column, row)))
       if is_new
           and follows_with(sheet, known, proposal.relation, column, row)
-          and not mends_known(sheet, known, proposal, column, row) {
+          and not mends_known(sheet, known, proposal.relation, column, row, rows) {
         return true
       }
     }
@@ -30,16 +30,30 @@ pub fn is_disguised(sheet: Sheet, known: Known, proposal: Proposal) -> Bool {
   false
 }
 
-// Says whether giving the factor this row's value leaves a known formula, which most of the
-// sample's rows with another value break. So `paid = amount * rate` is news beside `paid = amount`.
-fn mends_known(sheet: Sheet, known: Known, proposal: Proposal, factor: Size, row: Size) -> Bool {
-  value = value_at(sheet, factor, row) else panic("a sample has no blank")
-  shorter = proposal.relation.with_value(factor, value) else return false
+// Says whether giving the factor its value in the row `like` leaves a known formula, which most
+// rows with another value break. So `paid = amount * rate` is news beside `paid = amount`.
+fn mends_known(
+  sheet: Sheet,
+  known: Known,
+  relation: Relation,
+  factor: Size,
+  like: Size,
+  rows: [Size],
+) -> Bool {
+  value = value_at(sheet, factor, like) else panic("a sample has no blank")
+  shorter = relation.with_value(factor, value) else return false
   if not known.implies(shorter) { return false }
-  others = proposal.sample.filter(other => sheet.cell(factor, other) != sheet.cell(factor, row))
+
+  cells = sheet.columns[factor].cells
+  var others = List<Size>()
+  for row in rows {
+    if cells[row] is not :blank and cells[row] != cells[like] { others.push(row) }
+    if others.size == examples_to_try { break }
+  }
+
   pool = Pool(sheet, others)
-  errors = List.filled_by(others.size, position => pool.residual(shorter, position))
-  2 * errors.count(error => error != 0) > others.size
+  errors = List.filled_by(others.size, at => at).filter_map(at => pool.residual(shorter, at))
+  2 * errors.count(error => error != 0) > errors.size
 }
 
 // Says whether a formula is a known one with the columns left off that never change in the rows

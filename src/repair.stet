@@ -20,6 +20,9 @@ import ./sheet { Sheet }
 // Each attempt counts over all the rows, so only the likeliest are made.
 const max_attempts = 4
 
+// A real repair spoils hardly any rows, but a lucky one only trades some breaks for others.
+const mended_per_spoiled = 3
+
 // With fewer rows that show a rare column at work, a search for several terms would find nothing.
 const min_rows_to_search = 8
 
@@ -48,7 +51,7 @@ pub fn complete(
     Set.of(fit.solution.sample + spread(fit.tally.supporting, 32) + spread(fit.tally.breaking, 32))
       .keys(),
   )
-  extensions = extensions_of(sheet, fit.relation, pool, settings)
+  extensions = extensions_of(sheet, fit, pool, settings)
   if extensions.any(extension => known.implies(extension.relation)) { return :refused }
 
   allowed =
@@ -75,25 +78,21 @@ pub fn complete(
 fn improves(sheet: Sheet, longer: Fit, on: Fit) -> Bool {
   mended = longer.solution.formula.tally(sheet, on.tally.breaking).supporting
   spoiled = on.solution.formula.tally(sheet, longer.tally.breaking).supporting.size
-  mended.size > spoiled
+  mended.size > mended_per_spoiled * spoiled
     and mended.any(row => not longer.solution.sample.has(row))
     and 2 * longer.tally.tested() > on.tally.tested()
 }
 
 // Returns the extensions that mend the most rows first, and then the simplest.
-fn extensions_of(
-  sheet: Sheet,
-  relation: Relation,
-  pool: Pool,
-  settings: Settings,
-) -> List<Extension> {
+fn extensions_of(sheet: Sheet, fit: Fit, pool: Pool, settings: Settings) -> List<Extension> {
+  relation = fit.relation
   var supporting = List<Size>(), errors = List<(Size, Residue)>()
   for position in 0..pool.rows.size {
     error = pool.residual(relation, position) else continue
     if error == 0 { supporting.push(position) } else { errors.push((position, error)) }
   }
 
-  var extensions = corrections(relation, pool, supporting)
+  var extensions = corrections(fit, pool, supporting)
     .filter_map(correction => extend(relation, correction, pool, errors))
 
   most_mended = extensions.map(extension => extension.mended.size).max() else 0
@@ -114,14 +113,12 @@ fn searched(
   settings: Settings,
 ) -> List<Extension> {
   steady = usual_values(pool, supporting).map(each => each.1)
-
-  // The margin keeps an ordinary flag from starting a search.
   var changed = List<Size>()
   for usual in steady {
     in_breaks = breaking.filter(at => is_broken(pool, usual, at))
-    share_of_support =
-      F64(supporting.count(at => is_broken(pool, usual, at))) / F64(supporting.size)
-    goes_with_breaks = F64(in_breaks.size) / F64(breaking.size) > 2.0 * share_of_support + 0.2
+    in_support = supporting.count(at => is_broken(pool, usual, at))
+    rate = F64(in_support + 1) / F64(supporting.size + 2)
+    goes_with_breaks = evidence.is_too_often(sheet, in_breaks.size, breaking.size, rate)
     if goes_with_breaks and in_breaks.size > changed.size { changed = in_breaks }
   }
 
@@ -159,14 +156,22 @@ fn is_broken(pool: Pool, relation: Relation, position: Size) -> Bool {
 
 // Returns sums that are zero in the supporting rows, so that adding one leaves those rows alone.
 // They're like `refund - 0`, or `(quantity - 1) * price`.
-fn corrections(relation: Relation, pool: Pool, supporting: [Size]) -> List<Relation> {
+fn corrections(fit: Fit, pool: Pool, supporting: [Size]) -> List<Relation> {
+  relation = fit.relation
   var found = Set<Relation>()
   for term in every_term(pool.columns.size) {
     change = Relation.fixing(term, steady_value(pool, term, supporting) else continue)
     if not relation.terms().has(term) { found.add(change) }
   }
 
-  sums = multiplicands(relation, pool.columns.size)
+  // Anything would pass for a factor of a sum that's nearly always zero. The sample favors rare
+  // rows, so it can't say whether one is.
+  typical = supporting.filter(at => not fit.solution.sample.has(pool.rows[at]))
+  sums = multiplicands(relation, pool.columns.size).filter(sum => {
+    is_zero = Relation(sum)
+    4 * typical.count(at => is_broken(pool, is_zero, at)) >= typical.size
+  })
+
   for (column, change) in usual_values(pool, supporting) {
     for sum in sums {
       if sum.any(part => part.term == :column(column)) { continue }
