@@ -181,3 +181,15 @@ test "an unrelated flag isn't made a factor of a difference that's nearly always
   mistakes = List.filled_by(10, at => 100 * at + 7)
   expect formulas_in(csv) == ["total = refund + paid except {mistakes}"]
 }
+
+test "a formula of columns that are usually zero keeps its breaks beside an unrelated formula" {
+  csv = table_of("net,tax,total,refund,fee,credit", 500, row => {
+    (net, tax, refund) = (noise(row, 0), noise(row, 1), rare(row, 5, 4))
+    fee = if refund == 0 { 0 } else { noise(row, 2) }
+    mistake = if row % 50 == 0 { row + 1 } else { 0 }
+    "{net},{tax},{net + tax},{refund},{fee},{refund + fee + mistake}"
+  })
+
+  mistakes = List.filled_by(10, at => 50 * at)
+  expect formulas_in(csv) == ["total = net + tax", "credit = refund + fee except {mistakes}"]
+}
