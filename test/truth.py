@@ -7,6 +7,7 @@ blames the right rows. `truth.py FIRST LAST` tries other seeds.
 import random
 import re
 import sys
+from collections import ChainMap
 from decimal import Decimal
 
 from audit import audit, evaluate
@@ -222,6 +223,41 @@ def check_codes(rng):
     assert len(explained) == len(rows), report
 
 
+def draw_block(rng, prefix):
+    """Returns the rows of a few columns with one formula. They may be usually 0, or usually 1."""
+    names, formula = rng.choice([
+        ("a", lambda a: 3 * a),
+        ("ab", lambda a, b: a + b),
+        ("ab", lambda a, b: a * b),
+        ("ax", lambda a, x: a * x),
+        ("ax", lambda a, x: x - a),
+        ("abc", lambda a, b, c: a + b - c + 5),
+        ("abx", lambda a, b, x: a * x + b),
+    ])
+    step, usual = rng.choice([1, 3, 5, 10]), rng.choice([0, 0, 1])
+    rows = []
+    for at in range(600):
+        row = {name: money(rng) if name == "x" or at % step == 0 else usual for name in names}
+        rows.append({**row, "y": formula(**row)})
+
+    rng.shuffle(rows)
+    spoil(rng, rows, rng.choice("yya"), rng.choice([0, 0.015, 0.025]), range(1, 999))
+    return [{prefix + name: value for name, value in row.items()} for row in rows]
+
+
+def check_unrelated_formulas(rng):
+    """Tables that are put side by side keep the formulas and the breaks that each has alone."""
+    def findings(entries):
+        return sorted((sorted(entry.zero_sum), sorted(entry.breaking)) for entry in entries)
+
+    blocks = [draw_block(rng, prefix) for prefix in rng.choice(["pq", "pqr"])]
+    alone = [entry for block in blocks for entry in report_on(block)[1]]
+    assert len(alone) == len(blocks), [entry.title for entry in alone]
+
+    report, entries = report_on([dict(ChainMap(*parts)) for parts in zip(*blocks)])
+    assert findings(entries) == findings(alone), report
+
+
 CHECKS = [
     check_unrelated_columns,
     check_unrelated_flags,
@@ -233,6 +269,7 @@ CHECKS = [
     check_repeated_rows,
     check_few_values,
     check_codes,
+    check_unrelated_formulas,
 ]
 
 seeds = range(int(sys.argv[1]), int(sys.argv[2]) + 1) if sys.argv[1:] else range(1, 31)
