@@ -193,3 +193,15 @@ test "a formula of columns that are usually zero keeps its breaks beside an unre
   mistakes = List.filled_by(10, at => 50 * at)
   expect formulas_in(csv) == ["total = net + tax", "credit = refund + fee except {mistakes}"]
 }
+
+test "a rare product keeps its breaks beside a column that was worked out from it" {
+  csv = table_of("price,returned,credit,credit_tax", 500, row => {
+    (price, returned) = (noise(row, 0), rare(row, 5, 4))
+    credit = price * returned + if row % 50 == 0 { row + 1 } else { 0 }
+    "{price},{returned},{credit},{2 * credit}e-1"
+  })
+
+  mistakes = List.filled_by(10, at => 50 * at)
+  expect formulas_in(csv)
+    == ["credit = price * returned except {mistakes}", "credit_tax = 0.2 * credit"]
+}

@@ -258,6 +258,16 @@ def check_unrelated_formulas(rng):
     assert findings(entries) == findings(alone), report
 
 
+def check_later_column(rng):
+    """A column that's worked out from wrong numbers doesn't hide them."""
+    rows = draw_block(rng, "")
+    _, [alone] = report_on(rows)
+    source, rate = rng.choice("ya"), rng.choice([1, Decimal("0.2")])
+    report, entries = report_on([{**row, "later": rate * row[source]} for row in rows])
+    assert len(entries) == 2, report
+    assert set().union(*(entry.breaking for entry in entries)) == set(alone.breaking), report
+
+
 CHECKS = [
     check_unrelated_columns,
     check_unrelated_flags,
@@ -270,6 +280,7 @@ CHECKS = [
     check_few_values,
     check_codes,
     check_unrelated_formulas,
+    check_later_column,
 ]
 
 seeds = range(int(sys.argv[1]), int(sys.argv[2]) + 1) if sys.argv[1:] else range(1, 31)
