@@ -4,6 +4,7 @@
 // since the real formula is `net = gross - refund`. Such a term keeps one value in the supporting
 // rows, and moves in step with the error in the breaking ones. A factor can be missing too, as it
 // is from `total = price` if the quantity is nearly always 1.
+import ./equation
 import ./evidence { spread }
 import ./examine { Outcome }
 import ./fitting
@@ -112,9 +113,9 @@ fn searched(
   most_mended: Int,
   settings: Settings,
 ) -> List<Extension> {
-  steady = usual_values(pool, supporting).map(each => each.1)
+  steady = usual_values(pool, supporting)
   var changed = List<Size>()
-  for usual in steady {
+  for (_, usual) in steady {
     in_breaks = breaking.filter(at => is_broken(pool, usual, at))
     in_support = supporting.count(at => is_broken(pool, usual, at))
     rate = F64(in_support + 1) / F64(supporting.size + 2)
@@ -124,15 +125,25 @@ fn searched(
 
   if changed.size < min_rows_to_search or changed.size <= most_mended { return [] }
 
-  pinned = Known.of(steady)
   focused = Pool(sheet, (supporting + changed).map(position => pool.rows[position]))
   search.propose(focused, settings, share_of_search).filter_map(proposal => {
-    var known = copy pinned
-    known.add(proposal.relation)
     mended = breaking.filter(position => pool.residual(proposal.relation, position) == 0)
-    if mended.is_empty() or not known.implies(relation) { return none }
+    if mended.is_empty() or not extends(proposal.relation, relation, steady) { return none }
     Extension { relation: proposal.relation, mended }
   })
+}
+
+// Says whether `longer` has all the relation's columns, and comes back to it at the usual values.
+// A target is left free, or `credit = refund + fee` would be 0 = 0, which follows from anything.
+fn extends(longer: Relation, relation: Relation, steady: [(Size, Relation)]) -> Bool {
+  if not relation.columns().all(column => longer.columns().has(column)) { return false }
+  targets = equation.possible_targets(relation.terms())
+  var known = Known.of([longer])
+  for (column, usual) in steady {
+    if longer.columns().has(column) and not targets.has(column) { known.add(usual) }
+  }
+
+  known.implies(relation)
 }
 
 // Gives each column that has one value in most of these positions, with a relation that says so. It
