@@ -133,14 +133,19 @@ fn searched(
   })
 }
 
-// Says whether `longer` has all the relation's columns, and comes back to it at the usual values.
-// A target is left free, or `credit = refund + fee` would be 0 = 0, which follows from anything.
+// Says whether `longer` comes back to the relation once its columns have their usual values. A
+// target is left free, or `credit = refund + fee` would be 0 = 0, which follows from anything.
 fn extends(longer: Relation, relation: Relation, steady: [(Size, Relation)]) -> Bool {
-  if not relation.columns().all(column => longer.columns().has(column)) { return false }
-  targets = equation.possible_targets(relation.terms())
+  var free = equation.possible_targets(relation.terms())
+
+  // One that drops a column may swap a factor. With a new target, it's another column's formula.
+  if not relation.columns().all(column => longer.columns().has(column)) {
+    free.append(equation.possible_targets(longer.terms()))
+  }
+
   var known = Known.of([longer])
   for (column, usual) in steady {
-    if longer.columns().has(column) and not targets.has(column) { known.add(usual) }
+    if longer.columns().has(column) and not free.has(column) { known.add(usual) }
   }
 
   known.implies(relation)

@@ -205,3 +205,16 @@ test "a rare product keeps its breaks beside a column that was worked out from i
   expect formulas_in(csv)
     == ["credit = price * returned except {mistakes}", "credit_tax = 0.2 * credit"]
 }
+
+test "a rare rate is moved to the column that it really multiplies" {
+  sheet = sheet_of(table_of("price,gross,rate,total", 600, row => {
+    price = noise(row, 0)
+    gross = price * if row % 50 == 1 { 2 + row % 3 } else { 1 }
+    "{price},{gross},{rare(row, 10, 1)},{gross + gross * rare(row, 10, 1)}"
+  }))
+
+  relation = relation_of([(1, :column(1)), (1, :product(0, 2)), (-1, :column(3))])
+  near = Proposal { relation, sample: [0, 2, 11, 21, 31], break_rate: 0.0 }
+  expect examine.examine(sheet, near, sheet.all_rows(), Known(), Settings {}) is :replaced(real)
+    and real.relation == relation_of([(1, :column(1)), (1, :product(1, 2)), (-1, :column(3))])
+}

@@ -262,8 +262,15 @@ def check_later_column(rng):
     """A column that's worked out from wrong numbers doesn't hide them."""
     rows = draw_block(rng, "")
     _, [alone] = report_on(rows)
-    source, rate = rng.choice("ya"), rng.choice([1, Decimal("0.2")])
-    report, entries = report_on([{**row, "later": rate * row[source]} for row in rows])
+    later = rng.choice([
+        lambda row: row["y"],
+        lambda row: 5 * row["y"],
+        lambda row: 5 * row["a"],
+        lambda row: row["a"],
+        lambda row: row["y"] + row["a"] * row["other"],
+    ])
+    rows = [{**row, "other": money(rng)} for row in rows]
+    report, entries = report_on([{**row, "later": later(row)} for row in rows])
     assert len(entries) == 2, report
     assert set().union(*(entry.breaking for entry in entries)) == set(alone.breaking), report
 
