@@ -216,3 +216,15 @@ test "a short price list keeps its formula when it's joined to many orders" {
 
   expect formulas_in(csv) == ["price = cost + margin"]
 }
+
+test "a near miss that fits one other quantity isn't listed beside the real formula" {
+  csv = table_of("price,qty,rate,total", 1000, row => {
+    order = row + 1
+    price = 100 + order * order % 1009
+    qty = if order % 60 == 0 { 2 + order / 60 % 3 } else { 1 }
+    tenths = if order % 53 == 0 { 1 + order % 3 } else { 0 }
+    "{price},{qty},{tenths}e-1,{price * (10 * qty - tenths)}e-1"
+  })
+
+  expect formulas_in(csv) == ["total = price * qty - price * rate"]
+}
