@@ -36,6 +36,10 @@ def expect_one_formula(rows, columns, mistakes, *options):
     assert set(entries[0].breaking) == mistakes, report
 
 
+def blamed(entries):
+    return set().union(*(set(entry.breaking) & entry.scope for entry in entries))
+
+
 def check_unrelated_columns(rng):
     """Columns that have nothing to do with a formula are never in it, and excuse no mistake."""
     rate, most = rng.choice([0.01, 0.1]), rng.choice([1, 1, 2])
@@ -275,6 +279,59 @@ def check_later_column(rng):
     assert set().union(*(entry.breaking for entry in entries)) == set(alone.breaking), report
 
 
+def check_near_misses(rng):
+    """With two steady columns of few values, only real formulas are listed, and no good row blamed."""
+    worked_out = rng.choice([
+        lambda price, qty, rate, fee: {"total": price * qty - price * rate},
+        lambda price, qty, rate, fee: {"total": price * qty - price * rate / 100},
+        lambda price, qty, rate, fee: {"total": price * qty - price * rate + fee},
+        lambda price, qty, rate, fee: {"total": price * qty + fee * rate},
+        lambda price, qty, rate, fee: {"total": price * qty - price * rate, "off": price * rate},
+    ])
+    quantities, tenths = rng.choice([
+        ([2, 3, 4], [1, 2, 3]),
+        ([2], [1, 2, 3]),
+        ([2, 3, 4], [1]),
+        ([2] * 6 + [3, 4], [1] * 6 + [2, 5]),
+    ])
+    share = rng.choice([0.02, 0.02, 0.04, 0.4])
+    rows = []
+    for _ in range(1000):
+        row = {
+            "price": money(rng),
+            "qty": rng.choice(quantities) if rng.random() < share else 1,
+            "rate": Decimal(rng.choice(tenths) if rng.random() < 0.025 else 0) / 10,
+            "fee": money(rng),
+        }
+        results = worked_out(**row)
+        rows.append({"kind": "sale", **row, **results})
+
+    mistakes = spoil(rng, rows, "total", rng.choice([0, 0.004]), [1, -7, 250])
+    rows += [{**row, "kind": "other", "total": money(rng)} for row in rows[: rng.choice([0, 300])]]
+    report, entries = report_on(rows)
+    assert len(entries) == len(results), report
+    assert blamed(entries) == mistakes, report
+
+
+def check_twin_formulas(rng):
+    """Real formulas that say the same while a factor is 1 are all listed, with their mistakes."""
+    twin = rng.choice([
+        lambda row: row["total"] - row["price"],
+        lambda row: row["total"] + row["fee"] * (row["qty"] - 1),
+        lambda row: row["price"] + 5 * (row["qty"] - 1),
+    ])
+    step, most = rng.choice([5, 20]), rng.choice([3, 9])
+    rows = []
+    for at in range(1000):
+        price, qty = money(rng), rng.randint(2, most) if at % step == 0 else 1
+        rows.append({"price": price, "qty": qty, "fee": money(rng), "total": price * qty})
+
+    mistakes = spoil(rng, rows, rng.choice(["total", "qty"]), 0.012, [1, 7, 250])
+    report, entries = report_on([{**row, "twin": twin(row)} for row in rows])
+    assert sum(" where " not in entry.title for entry in entries) == 2, report
+    assert blamed(entries) == mistakes, report
+
+
 CHECKS = [
     check_unrelated_columns,
     check_unrelated_flags,
@@ -288,6 +345,8 @@ CHECKS = [
     check_codes,
     check_unrelated_formulas,
     check_later_column,
+    check_near_misses,
+    check_twin_formulas,
 ]
 
 seeds = range(int(sys.argv[1]), int(sys.argv[2]) + 1) if sys.argv[1:] else range(1, 31)
