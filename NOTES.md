@@ -74,6 +74,9 @@
 - A formula is also omitted if it follows once a listed one is multiplied by a column, or once one
   of its factors is given a value, or a column that never changes in its supporting rows. It stays
   if the factor's other values explain the listed one's breaks.
+- A near miss is omitted: a formula that follows from simpler or less broken ones at the few values
+  of its factors that it fits, once each column whose changes break it has its usual value. It
+  stays if those formulas are blank in most of its rows.
 - The column on the left is a guess. It's never also on the right, so `a * b = c * d` isn't listed.
 - A column that never changes is named in the summary, and is in no formula.
 - A name that isn't one word is put in brackets, with each `]` doubled. A label is put in quotes,

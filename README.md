@@ -57,7 +57,9 @@ read, and 3 if the report couldn't be written.
    missing term or factor (src/repair.stet).
 3. The same is done in each group of each category, for what the whole file's formulas leave out
    (src/split.stet).
-4. A last pass, in exact numbers, omits any formula that still follows from the others
+4. Near misses are omitted, which only mimic other formulas at a few values of a column
+   (src/near_miss.stet).
+5. A last pass, in exact numbers, omits any formula that still follows from the others
    (src/omission.stet).
 
 What's reported is exact, but the search can miss a formula, most of all a long one in a wide table

@@ -4,6 +4,7 @@ import ./category { Category }
 import ./examine { Candidate, examine, in_order }
 import ./judge { Listed }
 import ./known { Known }
+import ./near_miss
 import ./omission
 import ./pool { Pool }
 import ./search { Proposal }
@@ -23,6 +24,7 @@ pub fn discover(sheet: Sheet, categories: [Category], settings: Settings) -> Lis
   // A group's search can turn up a formula of the whole file that the first search missed.
   choose(sheet, screened_on(pool, subgroups.join([]), settings), settings, edit whole)
   var listed = whole + choose_splits(sheet, categories, subgroups, whole, settings)
+  near_miss.omit_near_misses(sheet, edit listed)
   omission.omit_consequences(sheet, edit listed)
   listed
 }

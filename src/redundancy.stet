@@ -8,7 +8,7 @@ import ./relation { Relation }
 import ./search { Proposal }
 import ./sheet { Cell, Sheet }
 
-const examples_to_try = 40
+pub const examples_to_try = 40
 
 // Says whether a proposal follows from what's known as soon as one of its factors has some value.
 // All that it adds is then "either that column has this value, or a linear relation holds", which
@@ -134,7 +134,7 @@ fn follows_with(sheet: Sheet, known: Known, relation: Relation, column: Size, ro
 }
 
 // Adds that the column has the value that it has in this row, unless that's blank.
-fn pin(edit known: Known, sheet: Sheet, column: Size, row: Size) {
+pub fn pin(edit known: Known, sheet: Sheet, column: Size, row: Size) {
   known.add(Relation.fixing(:column(column), value_at(sheet, column, row) else return))
 }
 
