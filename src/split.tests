@@ -146,3 +146,15 @@ test "what follows from two formulas isn't listed for a group, even where it sta
 
   expect not formulas_in(csv).any(text => text.contains(" where "))
 }
+
+test "what's left of a formula where a column is blank doesn't blame the other groups" {
+  csv = table_of("price,qty,rate,total", 600, row => {
+    price = noise(row, 0)
+    qty = if row % 30 == 0 { 1 + noise(row, 1, 9) } else { 1 }
+    tenths = if row % 30 == 1 { noise(row, 2, 5) } else { 0 }
+    "{price},{if row % 30 == 2 { "" } else { "{qty}" }},{tenths}e-1,{price * (10 * qty - tenths)}e-1"
+  })
+
+  expect formulas_in(csv)
+    == ["total = price * qty - price * rate", "total = price where qty is blank"]
+}
