@@ -279,8 +279,8 @@ def check_later_column(rng):
     assert set().union(*(entry.breaking for entry in entries)) == set(alone.breaking), report
 
 
-def check_near_misses(rng):
-    """With two steady columns of few values, only real formulas are listed, and no good row blamed."""
+def draw_sales(rng):
+    """Returns rows whose quantity and rate are steady, and how many formulas they have."""
     worked_out = rng.choice([
         lambda price, qty, rate, fee: {"total": price * qty - price * rate},
         lambda price, qty, rate, fee: {"total": price * qty - price * rate / 100},
@@ -305,12 +305,27 @@ def check_near_misses(rng):
         }
         results = worked_out(**row)
         rows.append({"kind": "sale", **row, **results})
+    return rows, len(results)
 
+
+def check_near_misses(rng):
+    """With steady columns of few values, only real formulas are listed, and no good row blamed."""
+    rows, formulas = draw_sales(rng)
     mistakes = spoil(rng, rows, "total", rng.choice([0, 0.004]), [1, -7, 250])
     rows += [{**row, "kind": "other", "total": money(rng)} for row in rows[: rng.choice([0, 300])]]
     report, entries = report_on(rows)
-    assert len(entries) == len(results), report
+    assert len(entries) == formulas, report
     assert blamed(entries) == mistakes, report
+
+
+def check_steady_blanks(rng):
+    """Blanks in a steady column get no good row blamed that has all its cells."""
+    rows, _ = draw_sales(rng)
+    name, blank = rng.choice(["qty", "rate"]), set(rng.sample(range(2, len(rows) + 2), 40))
+    for line in blank:
+        rows[line - 2][name] = ""
+    report, entries = report_on(rows)
+    assert blamed(entries) <= blank, report
 
 
 def check_twin_formulas(rng):
@@ -346,6 +361,7 @@ CHECKS = [
     check_unrelated_formulas,
     check_later_column,
     check_near_misses,
+    check_steady_blanks,
     check_twin_formulas,
 ]
 
