@@ -87,7 +87,8 @@
   and with over 50 such words, the column is only tried if `--by` names it.
 - Numeric codes are grouped by value, so 01 and 1 are one group, and so are 1.1 and 1.10.
 - One group must confirm a formula by itself, and do clearly better than the groups where it fails.
-  Other groups where it holds then share its entry, however small they are.
+  Other groups where it holds then share its entry, however small they are. But what's left of a
+  listed formula where a column is blank isn't shared with a group where it would blame rows.
 - A group's constant, such as `tax = 0`, is listed only where a formula for that column fails.
 - The category that explains the most rows goes first, and others only add what it leaves out. Rows
   are never split by two categories at once.

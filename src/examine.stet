@@ -32,7 +32,7 @@ pub fn examine(
   if known.implies(proposal.relation) { return :refused }
   if redundancy.is_disguised(sheet, known, proposal, rows) { return :refused }
   fit = judge.fit(sheet, proposal, rows, settings) else return :refused
-  if redundancy.is_truncated(sheet, known, fit) { return :refused }
+  if redundancy.is_truncated(sheet, known, fit.relation, fit.tally.supporting) { return :refused }
   repair.complete(sheet, fit, rows, known, settings)
 }
 

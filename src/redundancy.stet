@@ -1,6 +1,6 @@
 // Finds the consequences that `Known` can't see by itself, because they take a column's value.
 import ./evidence { spread }
-import ./judge { Fit, Listed }
+import ./judge { Listed }
 import ./known { Known }
 import ./modular { Residue }
 import ./pool { Pool }
@@ -58,15 +58,13 @@ fn mends_known(
 
 // Says whether a formula is a known one with the columns left off that never change in the rows
 // that support it, as `paid = total` is once `paid = total - refund` is known.
-pub fn is_truncated(sheet: Sheet, known: Known, fit: Fit) -> Bool {
+pub fn is_truncated(sheet: Sheet, known: Known, relation: Relation, supporting: [Size]) -> Bool {
   var pinned = copy known
   for column in 0..sheet.columns.size {
-    if not fit.relation.columns().has(column) {
-      pin_if_steady(edit pinned, sheet, column, fit.tally.supporting)
-    }
+    if not relation.columns().has(column) { pin_if_steady(edit pinned, sheet, column, supporting) }
   }
 
-  pinned.implies(fit.relation)
+  pinned.implies(relation)
 }
 
 // Says whether one formula says what the other does in these rows, for what never changes in them.

@@ -3,6 +3,7 @@ import ./category { Category }
 import ./equation
 import ./evidence
 import ./examine { Candidate, examine, in_order }
+import ./formula { Tally }
 import ./judge { Fit, Listed }
 import ./known { Known }
 import ./redundancy
@@ -97,7 +98,7 @@ fn Split.consider(edit self, candidate: Candidate) -> Proposal? {
 
 fn Split.offer(edit self, origin: Size, fit: Fit) {
   if @is_news(origin, fit.relation, fit.tally.supporting) {
-    @list(fit)
+    @list(origin, fit)
   } else {
     @known[origin].add(fit.relation)
   }
@@ -107,15 +108,26 @@ fn Split.is_news(self, group: Size, relation: Relation, supporting: [Size]) -> B
   not redundancy.follows(@sheet, @known[group], @earlier, relation, supporting)
 }
 
+// Where a column is blank, what's left of a known formula is news. But in the groups where that can
+// be tested, the remnant would only blame rows for the columns that it leaves off.
+fn Split.is_remnant(self, origin: Size, group: Size, relation: Relation, tally: Tally) -> Bool {
+  column = @category.column else return false
+  group != origin
+    and @sheet.cell(column, @category.groups[origin].rows[0]) is :blank
+    and not tally.breaking.is_empty()
+    and redundancy.is_truncated(@sheet, @known[group], relation, tally.supporting)
+}
+
 // Lists a formula once, for all the groups in which it holds and is news.
-fn Split.list(edit self, fit: Fit) {
+fn Split.list(edit self, origin: Size, fit: Fit) {
   var groups = List<Size>(), support_failing = 0, breaks_failing = 0
   for at, group in @category.groups {
     tally = fit.solution.formula.tally(@sheet, group.rows)
     if not evidence.is_tolerable(@sheet, fit.solution.formula, tally, @settings.tolerance) {
       support_failing += tally.supporting.size
       breaks_failing += tally.breaking.size
-    } else if @is_news(at, fit.relation, tally.supporting) {
+    } else if @is_news(at, fit.relation, tally.supporting)
+        and not @is_remnant(origin, at, fit.relation, tally) {
       groups.push(at)
     }
   }
