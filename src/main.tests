@@ -193,3 +193,42 @@ test "a column that's usually blank accounts for breaks, even if it's more often
     expect run_command("in.csv").stdout.contains("by 10.\n   Another formula accounts for 10 of")
   })
 }
+
+// One subtotal in five is blank. Three of those totals are wrong, and so is one other.
+fn subtotals() -> Text {
+  table_of("a,b,subtotal,fee,total", 100, row => {
+    is_wrong = row is 9 | 29 | 49 | 70
+    (a, b, fee) = if is_wrong {
+      (254, 337, 741 + row)
+    } else {
+      (noise(row, 0), noise(row, 1), noise(row, 2))
+    }
+
+    subtotal = if row % 5 == 4 { "" } else { "{a + b}" }
+    "{a},{b},{subtotal},{fee},{a + b + fee + 1000 * Int(is_wrong)}"
+  })
+}
+
+test "a wrong total is pointed out after the breaks, though its subtotal is blank" with scenarios {
+  first = """
+    Read 100 rows, with 5 numeric columns.
+
+    1. subtotal = a + b
+       Supported by 80 rows (74 beyond its sample), broken by 0, blank in 20.
+
+    2. total = subtotal + fee
+       Supported by 79 rows (73 beyond its sample), broken by 1, blank in 20.
+         line 72: total is 2402, but the formula gives 1402
+         line 11: total is 2341, but the formula gives 1341, taking subtotal from formula 1
+
+    """
+  rest = [
+    "     line 31: total is 2361, but the formula gives 1361, taking subtotal from formula 1\n",
+    "     line 51: total is 2381, but the formula gives 1381, taking subtotal from formula 1\n",
+  ]
+  with_file(subtotals(), () => {
+    expect run_command("in.csv") == CommandResult { stdout: first + rest.join("") }
+    expect run_command("in.csv --show 4").stdout == first + rest.join("")
+    expect run_command("in.csv --show 2").stdout == first + "     and 2 more, which --all lists\n"
+  })
+}
