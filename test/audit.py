@@ -16,6 +16,8 @@ from fractions import Fraction
 # A name in brackets, a label in quotes, or anything else between spaces.
 WORD = r"""(?:-?\[(?:[^]]|]])*]|"(?:[^"\\]|\\.)*"|[^ \n]+)"""
 
+ROW = rf"line (\d+): ({WORD}) is (\S+), but the formula gives (\S+)"
+
 
 def parse_name(word):
     assert re.fullmatch(r"(?!\d)\w+|\[.*]", word), word
@@ -70,6 +72,11 @@ def label_of(cell):
         return cell
 
 
+def blanks_among(names, row):
+    """Text counts as blank too."""
+    return {name for name in names if isinstance(label_of(row[name]), str)}
+
+
 class Entry:
     """One formula of the report, with the lines that really support it, break it and are blank."""
 
@@ -79,13 +86,13 @@ class Entry:
         target, terms, category, labels = parse_title(self.title)
         assert all(target not in names for names in terms), text
         self.zero_sum = {**terms, (target,): Fraction(-1)}
-        needed = {target}.union(*terms)
+        self.target, self.terms, self.right = target, terms, set().union(*terms)
 
         self.scope, self.supporting, self.breaking = set(), set(), {}
         for line, row in enumerate(rows, start=2):
             if not category or label_of(row[category]) in labels:
                 self.scope.add(line)
-            if any(isinstance(label_of(row[name]), str) for name in needed):  # Blank, or text.
+            if blanks_among({target, *self.right}, row):
                 continue
             recorded, expected = Fraction(row[target]), evaluate(terms, row)
             if recorded == expected:
@@ -109,10 +116,34 @@ class Entry:
         most_beyond = len(supporting & scope) - (len(self.zero_sum) - 1)
         assert 3 <= self.printed(r"\(# beyond") <= most_beyond, self.text
 
-        pattern = rf"line (\d+): ({WORD}) is (\S+), but the formula gives (\S+)"
-        found = re.findall(pattern, self.text)
+        found = re.findall(rf"{ROW}(?: \(see \d+\))?$", self.text, re.MULTILINE)
         shown = sorted((int(n), parse_name(name), Fraction(a), Fraction(b)) for n, name, a, b in found)
         assert shown == [self.breaking[line] for line in sorted(breaking & scope)], self.text
+
+    def check_blank_rows(self, entries, rows):
+        """A row with one blank on the right is shown if another formula's value for that is off."""
+        wanted = []
+        for line in sorted(self.scope - self.supporting - set(self.breaking)):
+            row = rows[line - 2]
+            name, *more = blanks_among({self.target, *self.right}, row)
+            if more or name == self.target:
+                continue
+            for number, other in enumerate(entries, start=1):
+                if line in other.scope and other.target == name and not blanks_among(other.right, row):
+                    recorded = Fraction(row[self.target])
+                    expected = evaluate(self.terms, {**row, name: evaluate(other.terms, row)})
+                    if recorded != expected:
+                        wanted.append((line, self.target, recorded, expected, name, number))
+                    break
+
+        shown = []
+        lines = [line for line in self.text.splitlines() if line.startswith("     line ")]
+        for line in lines[len(self.scope & set(self.breaking)) :]:
+            match = re.fullmatch(rf" +{ROW}, taking ({WORD}) from formula (\d+)", line)
+            assert match, self.text
+            readers = [int, parse_name, Fraction, Fraction, parse_name, int]
+            shown.append(tuple(read(word) for read, word in zip(readers, match.groups())))
+        assert shown == wanted, self.text
 
     def applies_to(self, lines):
         breaks, support = len(lines & set(self.breaking)), len(lines & self.supporting)
@@ -150,6 +181,7 @@ def audit(rows, *options):
     entries = [Entry(text, rows) for text in report.split("\n\n") if text[0].isdigit()]
     for entry in entries:
         entry.check_counts()
+        entry.check_blank_rows(entries, rows)
         others = [each for each in entries if each is not entry and each.applies_to(entry.scope)]
         follows = is_weighted_sum(entry.zero_sum, [each.zero_sum for each in others])
         assert not follows, f"{entry.title} follows from the others:\n{report}"

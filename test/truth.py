@@ -347,6 +347,21 @@ def check_twin_formulas(rng):
     assert blamed(entries) == mistakes, report
 
 
+def check_blank_step(rng):
+    """Each wrong total is pointed out, and no other row, if a step on the way is sometimes blank."""
+    step = rng.choice([lambda a, b: a + b, lambda a, b: a * b, lambda a, b: (a - b) / 8 + 5])
+    total = rng.choice([lambda s, c: s + c, lambda s, c: s * c, lambda s, c: s * s - 3 * s + c])
+    rows = []
+    for _ in range(200):
+        a, b, c = money(rng), money(rng), money(rng)
+        written = rng.choice(["", "NA", "lost"]) if rng.random() < 0.15 else step(a, b)
+        rows.append({"a": a, "b": b, "the step": written, "c": c, "total": total(step(a, b), c)})
+
+    mistakes = spoil(rng, rows, "total", 0.04, [1000, -7, Decimal("0.0001")])
+    report, _ = report_on(rows)
+    assert {int(line) for line in re.findall(r"line (\d+): ", report)} == mistakes, report
+
+
 CHECKS = [
     check_unrelated_columns,
     check_unrelated_flags,
@@ -363,6 +378,7 @@ CHECKS = [
     check_near_misses,
     check_steady_blanks,
     check_twin_formulas,
+    check_blank_step,
 ]
 
 seeds = range(int(sys.argv[1]), int(sys.argv[2]) + 1) if sys.argv[1:] else range(1, 31)
