@@ -26,8 +26,9 @@
   weekday flags add up to 1? We list neither, since they have too few different rows.
 - Does the tolerance apply to each group, or to an entry that groups share? We round it up for each
   group, so an entry for many small groups can have more breaks than `--tolerance` suggests.
-- Should a row be pointed out if it only breaks an omitted formula? We say no. So if a subtotal is
-  blank in under a quarter of the rows, a wrong total in one of those rows can go unseen.
+- Which formulas "apply to" a row whose blank is being filled? We take each one that's listed for
+  that row. So a formula of the whole file gives the value even in a small group that has a formula
+  of its own, and a good row there can be pointed out.
 
 ## Rules that must always hold
 1. The numbers of rows that support and break a formula are exact, and cover the whole file.

@@ -36,6 +36,13 @@ A formula is a weighted sum of columns, a constant and up to two products of two
 are exact fractions, so a value that was rounded breaks its formula. "Blank in 3" counts the rows
 that couldn't be tested. A formula's *sample* is the rows that produced it.
 
+If a row's only blank is a column on a formula's right, its value is taken from the first other
+formula that's listed for that row, has that column on its left, and has no blank on its own right.
+If the row then disagrees, it's shown after the breaking rows, within the same `--show`. It still
+counts as blank.
+
+    line 11: total is 2341, but the formula gives 1341, taking subtotal from formula 1
+
 | Option | What it does |
 |-|-|
 | `--by COLUMN` | Splits by this column only. It can be repeated. Without it, every text column with at most 50 values is tried, and every numeric one with at most 10. |
@@ -85,6 +92,9 @@ These are proved, for any table and any formula, in a run that doesn't crash:
 - **Printed formulas.** A formula's printed coefficients, signs and terms give every row the verdict
   that was counted. Both values that are shown for a breaking row are exact. The columns' names, and
   putting these pieces together as a report, are only tested.
+- **Rows with one blank.** A row that's shown as "taking" a column really disagrees, by exactly the
+  values shown. That column has the value that the named formula gives it, and no other blank is
+  used. Finding all such rows, choosing the first formula, and printing the line are only tested.
 
 These are checked on every run, by checks that are proved right. A formula that fails one is omitted.
 - At least three rows outside its sample support each formula, in the groups that it's listed for.

@@ -21,6 +21,25 @@ pub fn Fraction.new(numerator: Integer, denominator: Integer) -> Fraction {
 pub fn Fraction.is_negative(self) -> Bool { @numerator.negative }
 pub fn Fraction.abs(self) -> Fraction { Fraction { ..self, numerator: @numerator.abs() } }
 
+pub fn Fraction.plus(self, other: Fraction) -> Fraction {
+  claim result.value().equals(@value().plus(other.value()))
+
+  numerator = @numerator.mul(other.denominator).add(other.numerator.mul(@denominator))
+  Fraction(numerator, @denominator.mul(other.denominator))
+}
+
+pub fn Fraction.times(self, other: Fraction) -> Fraction {
+  claim result.value().equals(@value().times(other.value()))
+
+  Fraction(@numerator.mul(other.numerator), @denominator.mul(other.denominator))
+}
+
+pub fn Fraction.equals(self, other: Fraction) -> Bool {
+  claim result == @value().equals(other.value())
+
+  @numerator.mul(other.denominator).sub(other.numerator.mul(@denominator)).is_zero()
+}
+
 // Returns how many decimal places write the fraction exactly, or none if its digits never end.
 pub fn Fraction.places(self) -> Size? {
   var rest = copy @denominator, places = 0

@@ -9,7 +9,16 @@ import ./numeral { Ratio, ratio_of }
 import ./sheet { Sheet }
 
 // A term on the right, with its coefficient as it's printed.
-pub data Addend { is_negative: Bool, number: Text, term: Term }
+pub type Addend {
+  pub readonly is_negative: Bool,
+  pub readonly number: Text,
+  pub readonly term: Term,
+  exact: Fraction,
+}
+  claim @exact.value().equals(@coefficient())
+
+// A number to use in place of one of a row's cells.
+pub data StandIn { column: Size, value: Fraction }
 
 spec fn Addend.coefficient(self) -> Ratio {
   size = ratio_of(@number) else Ratio { top: 0, bottom: 0 }  // That equals no number.
@@ -40,6 +49,30 @@ pub spec fn total(sheet: Sheet, addends: [Addend], row: Size) -> Ratio {
     .plus(last.coefficient().times(term_value(sheet, last.term, row)))
 }
 
+// This is `total`, with a stand-in for one cell.
+pub spec fn total_with(sheet: Sheet, addends: [Addend], row: Size, stand_in: StandIn) -> Ratio {
+  last = addends.last() else return Ratio { top: 0, bottom: 1 }
+  total_with(sheet, addends[..addends.size - 1], row, stand_in)
+    .plus(last.coefficient().times(term_with(sheet, last.term, row, stand_in)))
+}
+
+spec fn term_with(sheet: Sheet, term: Term, row: Size, stand_in: StandIn) -> Ratio {
+  match term {
+    :constant => Ratio { top: 1, bottom: 1 }
+    :column(column) => cell_with(sheet, column, row, stand_in)
+    :product(left, right) =>
+      cell_with(sheet, left, row, stand_in).times(cell_with(sheet, right, row, stand_in))
+  }
+}
+
+spec fn cell_with(sheet: Sheet, column: Size, row: Size, stand_in: StandIn) -> Ratio {
+  if column == stand_in.column { stand_in.value.value() } else { cell_value(sheet, column, row) }
+}
+
+pub spec fn has_other_blank(sheet: Sheet, term: Term, row: Size, except: Size) -> Bool {
+  any column in term.columns() { column != except and has_blank(sheet, :column(column), row) }
+}
+
 spec fn readers_verdict(sheet: Sheet, target: Size, addends: [Addend], row: Size) -> Verdict {
   if has_blank(sheet, :column(target), row) { return :blank }
   if any addend in addends { has_blank(sheet, addend.term, row) } { return :blank }
@@ -59,6 +92,15 @@ pub fn right_side(sheet: Sheet, formula: Formula, target: Size) -> List<Addend> 
     every row: Size {
       total(sheet, result, row).equals(solved_value(sheet, own, others, row))
     }
+  }
+
+  claim if isolate(formula, target) returns (_, others) {
+    (every addend in result {
+      any part in others { part.term == addend.term }
+    })
+      and every part in others {
+        any addend in result { part.term == addend.term }
+      }
   }
 
   (own, others) = isolate(formula, target)
@@ -111,10 +153,11 @@ fn addend_for(sheet: Sheet, part: Part, divisor: Integer) -> Addend {
     is_negative: coefficient.is_negative(),
     number: coefficient.abs().text(),
     term: part.term,
+    exact: coefficient,
   }
 
   spec exact = Ratio { top: weight.value(), bottom: divisor.value() }
-  proof numeral.equals_is_transitive(addend.coefficient(), coefficient.value(), exact)
+  proof numeral.equals_is_transitive(addend.coefficient(), addend.exact.value(), exact)
   addend
 }
 
@@ -146,6 +189,10 @@ pub fn expected(sheet: Sheet, formula: Formula, target: Size, row: Size) -> Frac
     given.value().equals(total(sheet, addends, row))
   }
 
+  claim if right_side(sheet, formula, target) returns addends {
+    (result is none) == any addend in addends { has_blank(sheet, addend.term, row) }
+  }
+
   (own, others) = isolate(formula, target)
   spec solved = solved_value(sheet, own, others, row)
   sum = try Formula { parts: others }.exact_sum(sheet, row)
@@ -157,4 +204,67 @@ pub fn expected(sheet: Sheet, formula: Formula, target: Size, row: Size) -> Frac
   }
 
   number
+}
+
+// Works out a right side on a row, with a stand-in for one cell. Returns none if another is blank.
+pub fn work_out(sheet: Sheet, addends: [Addend], row: Size, stand_in: StandIn) -> Fraction? {
+  claim (result is none)
+    == any addend in addends { has_other_blank(sheet, addend.term, row, stand_in.column) }
+  claim if result is some(sum) {
+    sum.value().equals(total_with(sheet, addends, row, stand_in))
+  }
+
+  var sum = Fraction(Integer.from_int(0), Integer.from_int(1))
+  for at, addend in addends {
+    invariant sum.value().equals(total_with(sheet, addends[..at], row, stand_in))
+
+    value = try stand_in.term(sheet, addend.term, row)
+    product = addend.exact.times(value)
+    next = sum.plus(product)
+    spec term = term_with(sheet, addend.term, row, stand_in)
+    spec before = total_with(sheet, addends[..at], row, stand_in)
+    proof numeral.equal_products(
+      product.value(),
+      addend.exact.value(),
+      value.value(),
+      addend.coefficient(),
+      term,
+    )
+    proof numeral.equal_sums(
+      next.value(),
+      sum.value(),
+      product.value(),
+      before,
+      addend.coefficient().times(term),
+    )
+    sum = next
+  }
+
+  sum
+}
+
+fn StandIn.term(self, sheet: Sheet, term: Term, row: Size) -> Fraction? {
+  claim (result is none) == has_other_blank(sheet, term, row, @column)
+  claim if result is some(number) { number.value().equals(term_with(sheet, term, row, self)) }
+
+  match term {
+    :constant => Fraction(Integer.from_int(1), Integer.from_int(1))
+    :column(column) => @cell(sheet, column, row)
+    :product(left, right) => {
+      (first, second) = (try @cell(sheet, left, row), try @cell(sheet, right, row))
+      product = first.times(second)
+      proof numeral.equal_products(
+        product.value(),
+        first.value(),
+        second.value(),
+        cell_with(sheet, left, row, self),
+        cell_with(sheet, right, row, self),
+      )
+      product
+    }
+  }
+}
+
+fn StandIn.cell(self, sheet: Sheet, column: Size, row: Size) -> Fraction? {
+  if column == @column { @value } else { recorded(sheet, column, row) }
 }

@@ -1,16 +1,21 @@
 // Writes the report that the user reads.
+import parallel
 import ./category { Category }
 import ./judge { Listed }
 import ./entries { Entry, arrange }
 import ./equation
 import ./finding { Finding }
+import ./fraction { Fraction }
+import ./gap { Mismatch }
 import ./rearrange
 import ./sheet { Sheet }
 
 pub fn write(sheet: Sheet, categories: [Category], listed: [Listed], rows_to_show: Size) -> Text {
   var paragraphs: List<List<Text>> = [summary(sheet, categories)]
   entries = arrange(sheet, listed)
-  for at in 0..entries.size { paragraphs.push(describe(sheet, entries, at, rows_to_show)) }
+  paragraphs.append(
+    parallel.filled_by(entries.size, at => describe(sheet, entries, at, rows_to_show))
+  )
   if entries.is_empty() { paragraphs.push(["No formulas were found."]) }
   paragraphs.map(lines => lines.join("\n")).join("\n\n") + "\n"
 }
@@ -63,7 +68,12 @@ fn describe(sheet: Sheet, entries: [Entry], at: Int, rows_to_show: Size) -> List
     lines.push("     {breaking_row(sheet, entry, row)}{note}")
   }
 
-  hidden = breaks.size - rows_to_show
+  mismatches = gap.mismatches(sheet, entries, entry)
+  for mismatch in mismatches.first_items(max(rows_to_show - breaks.size, 0)) {
+    lines.push("     {blank_row(sheet, entry, mismatch)}")
+  }
+
+  hidden = breaks.size + mismatches.size - rows_to_show
   if hidden > 0 {
     lines.push("     and {hidden.with_commas()} more, which --all lists")
   }
@@ -83,6 +93,22 @@ fn breaking_row(sheet: Sheet, entry: Entry, row: Size) -> Text {
   recorded = rearrange.recorded(sheet, entry.target, row) else panic("a break has no blank")
   expected =
     rearrange.expected(sheet, formula, entry.target, row) else panic("a break has no blank")
+  disagreement(sheet, entry, row, recorded, expected)
+}
+
+fn blank_row(sheet: Sheet, entry: Entry, found: Mismatch) -> Text {
+  text = disagreement(sheet, entry, found.row, found.recorded, found.expected)
+  name = equation.quoted(sheet.columns[found.stand_in.column].name)
+  "{text}, taking {name} from formula {found.source + 1}"
+}
+
+fn disagreement(
+  sheet: Sheet,
+  entry: Entry,
+  row: Size,
+  recorded: Fraction,
+  expected: Fraction,
+) -> Text {
   name = equation.quoted(sheet.columns[entry.target].name)
   "line {sheet.lines[row]}: {name} is {recorded.text()}, but the formula gives {expected.text()}"
 }

@@ -349,7 +349,7 @@ def check_twin_formulas(rng):
 
 def check_blank_step(rng):
     """Each wrong total is pointed out, and no other row, if a step on the way is sometimes blank."""
-    step = rng.choice([lambda a, b: a + b, lambda a, b: a * b, lambda a, b: (a - b) / 8 + 5])
+    step = rng.choice([lambda a, b: a + b, lambda a, b: a * b, lambda a, b: (a + b) / 8 + 5])
     total = rng.choice([lambda s, c: s + c, lambda s, c: s * c, lambda s, c: s * s - 3 * s + c])
     rows = []
     for _ in range(200):
