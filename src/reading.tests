@@ -119,3 +119,8 @@ test "a byte-order mark is no part of the first name, even in a file that isn't 
   bytes = concat(["\u{feff}{each("a", `"a"`)},note\n1,caf", [each(u8('e'), 0xe9)]])
   expect read_sheet(bytes).columns[0].name == "a"
 }
+
+test "a semicolon file isn't cut at the commas in its names and numbers" {
+  sheet = read("net, EUR;tax, EUR;total, EUR\n15,01;9,25;24,26\n57,57;7,03;64,60\n")
+  expect sheet.other_names == ["net, EUR", "tax, EUR", "total, EUR"] and sheet.columns.is_empty()
+}
