@@ -124,3 +124,14 @@ test "a semicolon file isn't cut at the commas in its names and numbers" {
   sheet = read("net, EUR;tax, EUR;total, EUR\n15,01;9,25;24,26\n57,57;7,03;64,60\n")
   expect sheet.other_names == ["net, EUR", "tax, EUR", "total, EUR"] and sheet.columns.is_empty()
 }
+
+test "semicolons separate the cells, however many commas the names and the cells have" {
+  names = List.filled_by(each(2, 3), at => "c{at}" + ", x".repeat(each(0..3)))
+  row = names.map(_ => "n" + ",5".repeat(each(0..3))).join(";")
+  expect read("{names.join(";")}\n{row}\n{row}\n").other_names == names
+}
+
+test "commas separate the cells if the semicolons don't fit, or are in quotes" {
+  text: Str = each("a;b,c\n1,2\n", "a,c\n1;1,2\n", "a;b,c\n1;1;1,2\n", "\"a;b\",c\n\"1;1\",2\n")
+  expect read(text).columns.last()?.name == "c"
+}
