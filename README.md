@@ -52,9 +52,12 @@ counts as blank.
 | `--show N`, `--all` | How many breaking rows to list for each formula. The default is 10. |
 | `--decimal-comma` | Reads `1,5` as one and a half. |
 
-The file needs a header row, and may be separated by commas, semicolons, tabs or bars. `-` reads
-standard input. The exit code is 0 whatever is found, 2 for a wrong option or a file that can't be
-read, and 3 if the report couldn't be written.
+The file needs a header row, and may be separated by commas, semicolons, tabs or bars. Where commas and
+semicolons each split the header, and give the first row as many cells as the header, semicolons are
+taken. Reading `12,50` as a number still takes `--decimal-comma`.
+
+`-` reads standard input. The exit code is 0 whatever is found, 2 for a wrong option or a file that
+can't be read, and 3 if the report couldn't be written.
 
 ## How it works
 1. Elimination on many random blocks of rows and columns proposes formulas (src/search.stet). It

@@ -92,6 +92,7 @@ fn parse(text: Str, options: Options) -> Sheet {
 // The library's guess allows for a title above the header, and doesn't know that we were told of
 // decimal commas. Either can make it split the numbers of a file that's separated by semicolons.
 fn separator_of(text: Str, options: Options) -> csv.Separator {
+  if fits_first_row(text, ';') and fits_first_row(text, ',') { return ';' }
   guess = csv.guess_separator(text)
   may_be_in_numbers = options.has_decimal_comma and guess == ','
   if not may_be_in_numbers and fits_first_row(text, guess) { return guess }
