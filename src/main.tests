@@ -2,6 +2,12 @@
 import server/scenarios { CommandResult, run_command }
 import ./examples { noise, table_of }
 
+const nothing_found = """
+  No formulas were found.
+  To look further, try --terms, --tolerance, --by, --effort or --decimal-comma (see --help).
+
+  """
+
 fn with_file(contents: Str, scene: fn()) {
   scenarios.run(main, autostart: false, files: [("in.csv", contents)], scene)
 }
@@ -14,6 +20,7 @@ test "the summary says what was read, from a file or standard input" with scenar
     Text counts as blank in 1 cell of x, from line 3.
 
     No formulas were found.
+    To look further, try --terms, --tolerance, --by, --effort or --decimal-comma (see --help).
 
     """
   with_file(csv, () => {
@@ -96,7 +103,7 @@ test "a split is reported with its counts in the rest of the file" with scenario
     """
   with_file(csv, () => {
     expect run_command("in.csv") == CommandResult { stdout: expected }
-    expect run_command("in.csv --by shop").stdout.ends_with("No formulas were found.\n")
+    expect run_command("in.csv --by shop").stdout.ends_with(nothing_found)
     expect run_command("in.csv --by city")
       == CommandResult { exit_code: 2, stderr: "formulas: in.csv: no column is named city\n" }
   })
@@ -165,7 +172,7 @@ test "a decimal comma is read only when it's asked for" with scenarios {
 test "--terms limits the length of a formula" with scenarios {
   csv = table_of("a,b,c", 20, row => "{noise(row, 0)},{row},{noise(row, 0) + row}")
   with_file(csv, () => {
-    expect run_command("in.csv --terms 1").stdout.ends_with("No formulas were found.\n")
+    expect run_command("in.csv --terms 1").stdout.ends_with(nothing_found)
     expect run_command("in.csv --terms 2").stdout.contains("1. c = a + b\n")
   })
 }
@@ -230,5 +237,20 @@ test "a wrong total is pointed out after the breaks, though its subtotal is blan
     expect run_command("in.csv") == CommandResult { stdout: first + rest.join("") }
     expect run_command("in.csv --show 4").stdout == first + rest.join("")
     expect run_command("in.csv --show 2").stdout == first + "     and 2 more, which --all lists\n"
+  })
+}
+
+test "a year's total of twelve months gets a hint that leads to it" with scenarios {
+  set_time_limit(120s)
+  months = List.filled_by(12, month => "m{month + 1}")
+  csv = table_of("{months.join(",")},year", 60, row => {
+    amounts = List.filled_by(12, month => noise(row, month, 9999))
+    "{amounts.map(amount => "{amount}").join(",")},{amounts.sum()}"
+  })
+
+  with_file(csv, () => {
+    expect run_command("in.csv")
+      == CommandResult { stdout: "Read 60 rows, with 13 numeric columns.\n\n{nothing_found}" }
+    expect run_command("in.csv --terms 12").stdout.contains("1. year = {months.join(" + ")}\n")
   })
 }
