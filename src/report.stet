@@ -10,13 +10,18 @@ import ./gap { Mismatch }
 import ./rearrange
 import ./sheet { Sheet }
 
+const nothing_found: List<Text> = [
+  "No formulas were found.",
+  "To look further, try --terms, --tolerance, --by, --effort or --decimal-comma (see --help).",
+]
+
 pub fn write(sheet: Sheet, categories: [Category], listed: [Listed], rows_to_show: Size) -> Text {
   var paragraphs: List<List<Text>> = [summary(sheet, categories)]
   entries = arrange(sheet, listed)
   paragraphs.append(
     parallel.filled_by(entries.size, at => describe(sheet, entries, at, rows_to_show))
   )
-  if entries.is_empty() { paragraphs.push(["No formulas were found."]) }
+  if entries.is_empty() { paragraphs.push(nothing_found) }
   paragraphs.map(lines => lines.join("\n")).join("\n\n") + "\n"
 }
 
