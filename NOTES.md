@@ -1,31 +1,6 @@
 # Notes
 
 ## Open questions about the spec
-- How few are "the few rows" that may break a formula? We allow 5% of the rows that can be tested,
-  rounded up, and `--tolerance` changes that.
-- Is a rounded result, such as tax to the nearest cent, a formula? We take "exact" at its word, so
-  a row that was rounded breaks the formula, and a column that's usually rounded gets none.
-- What does "over the whole file" mean for a formula of some groups? We give its counts in those
-  groups, and then its counts in the rest of the file, where blank rows aren't mentioned.
-- Which formulas count as "already listed" for a formula of some groups? We count each other formula
-  in the report, above or below it, that's listed for all of its rows and isn't broken by more of
-  them than support it. Two entries whose rows only overlap can both stay.
-- Which rows "produced" a formula that gained a term? We count the rows that its coefficients came
-  from: the first sample, with substitutes for any that the term leaves blank, and one mended row
-  for each new term. The other mended rows count as support, though they helped to choose the term.
-  Otherwise a rare refund could never be confirmed.
-- Are repeated rows copies, or separate evidence? The file can't always say. We believe a formula
-  whose left side takes three more values than it has terms, so that a short price list keeps its
-  formulas. So four or five records of small numbers, repeated in one group, can still fit by luck.
-- Should floating-point noise be forgiven? We say no, so a column that a program added up in floats,
-  as in 0.30000000000000004, usually gets no formula, and the report doesn't say why.
-- Is a year's total of twelve months a "short" formula? By default we stop at 8 terms, so it takes
-  `--terms 12`. Nor is a text column of 51 states tried without `--by`. The report hints at neither.
-- Should `1,234.50`, `$5` and `(12.00)` be numbers? We read them as text, and the summary says so.
-- Should `total = 9.99 * quantity` be listed if the quantity is only ever 1, 2 or 3? And that seven
-  weekday flags add up to 1? We list neither, since they have too few different rows.
-- Does the tolerance apply to each group, or to an entry that groups share? We round it up for each
-  group, so an entry for many small groups can have more breaks than `--tolerance` suggests.
 - Which formulas "apply to" a row whose blank is being filled? We take each one that's listed for
   that row. So a formula of the whole file gives the value even in a small group that has a formula
   of its own, and a good row there can be pointed out.
@@ -39,13 +14,16 @@
 4. No formula is reported without support beyond the rows that produced it.
 5. No formula is listed that follows linearly from the others that apply to all of its rows.
 6. The same file and options always give the same report.
+7. A formula that's plain in its own columns isn't lost because the table has another, unrelated
+   formula.
+8. Each row that's pointed out really disagrees, by exactly the values shown.
 
 ## Reading
 - A column is numeric if it has more numbers than other text. That text counts as blank, and the
   summary says where it starts.
 - NA, N/A, #N/A, NaN, null, none, \N and - are blanks in a numeric column, in upper or lower case.
-- A number may have a sign and an exponent. One with a currency sign, a percent sign or thousands
-  separators is text, and so is one whose last digit is over 5,000 places from the point.
+- A number may have a sign and an exponent. `1,234.50`, `$5`, `5%` and `(12.00)` are text, and so is
+  a number whose last digit is over 5,000 places from the point.
 - A row with more or fewer cells than the header stops the run. Empty lines are skipped.
 - A file that isn't UTF-8 is read as Latin-1, unless it has a zero byte, when it's refused.
 - An empty or repeated column name gets its position added, as in `amount#3`. No two columns
@@ -53,10 +31,19 @@
 - With `--decimal-comma`, the comma is the last choice of separator.
 
 ## Support
+- By default, 5% of the rows that can be tested may break a formula. That's rounded up, and for each
+  group by itself, so an entry for many small groups can have more than `--tolerance` suggests.
+- Neither rounding nor floating-point noise is forgiven. So a tax to the nearest cent, or a sum such
+  as 0.30000000000000004, breaks its formula, and a column that's usually like that gets none.
+- The sample of a formula that gained a term is the rows that its coefficients came from: the first
+  sample, with substitutes for any that the term leaves blank, and one mended row for each new term.
+  The other mended rows count as support beyond it.
 - The supporting rows outside the sample must be varied enough to give the same formula themselves.
 - Repeated rows prove nothing. A formula needs three more different rows than it has terms on its
-  right, so a link between two columns of two or three values each isn't reported. Where its left
-  side has few values, rows that look copied or joined from a short table count for less.
+  right, so a link between two columns of two or three values each isn't reported. Nor is it
+  that seven weekday flags add up to 1.
+- Rows that look copied or joined from a short table count for less, unless the left side takes
+  three more values than the formula has terms. So a short price list keeps its formulas.
 - A formula is refused if luck could explain it, given how many columns there are to choose from.
   A sum of two columns needs about seven rows, and a formula among flags needs dozens.
 - Where a term isn't at its usual value, three rows must support the formula for each that breaks
@@ -70,6 +57,9 @@
   are listed. Terms that only mend a row together need at least eight such rows, and often more.
 
 ## Listing
+- A formula of some groups is omitted if it follows from others, above or below it, that are listed
+  for all of its rows and aren't broken by more of them than support them. Two entries whose rows
+  only overlap can both stay.
 - Of formulas that follow from each other, those with the fewest blank rows are listed, counting in
   whole quarters of the rows. Then it's the simplest that were found, and then the least broken.
 - A formula is also omitted if it follows once a listed one is multiplied by a column, or once one
@@ -78,6 +68,8 @@
 - A near miss is omitted: a formula that follows from simpler or less broken ones at the few values
   of its factors that it fits, once each column whose changes break it has its usual value. It
   stays if those formulas are blank in most of its rows.
+- A row that only breaks an omitted formula isn't pointed out, unless filling its one blank shows it
+  to be wrong, as README.md describes.
 - The column on the left is a guess. It's never also on the right, so `a * b = c * d` isn't listed.
 - A column that never changes is named in the summary, and is in no formula.
 - A name that isn't one word is put in brackets, with each `]` doubled. A label is put in quotes,
