@@ -52,10 +52,10 @@ counts as blank.
 | `--show N`, `--all` | How many breaking rows to list for each formula. The default is 10. |
 | `--decimal-comma` | Reads `1,5` as one and a half. |
 
-The file needs a header row, and may be separated by commas, semicolons, tabs or bars. Where commas and
-semicolons each split the header, and give the first row as many cells as the header, semicolons are
-taken. Reading `12,50` as a number still takes `--decimal-comma`. A file is refused if it has a bare
-quote, as in `5" nail`, or if its lines end in CR alone.
+The file needs a header row, and may be separated by commas, semicolons, tabs or bars. Where commas
+and semicolons each split the header, and give the first row as many cells as the header, semicolons
+are taken. Reading `12,50` as a number still takes `--decimal-comma`. A file is refused if it has a
+bare quote, as in `5" nail`, or if its lines end in CR alone.
 
 `-` reads standard input. The exit code is 0 whatever is found, 2 for a wrong option or a file that
 can't be read, and 3 if the report couldn't be written.
@@ -114,8 +114,8 @@ the column: where several columns seldom change, a near miss can be listed, and 
 too few rows tell it from the real formula. A few small records, repeated, may also fit by luck.
 
 test/audit.py parses a printed report, and uses Python's fractions to count each formula again and
-to see that none follows from the others. test/recount.py runs it on exports with known formulas, and
-test/shapes.py on 200 tables of random shapes. In the half of those with no blanks or mistakes, each
-planted formula also has to follow from the report. test/truth.py draws tables with rare, steady,
-blank and repeated values, and checks which formulas are listed and which rows are blamed. It also
-puts unrelated tables side by side, and checks that each keeps its formula and its breaks.
+to see that none follows from the others. test/recount.py runs it on exports with known formulas,
+and test/shapes.py on 200 tables of random shapes. In the half of those with no blanks or mistakes,
+each planted formula also has to follow from the report. test/truth.py draws tables with rare,
+steady, blank and repeated values, and checks which formulas are listed and which rows are blamed.
+It also puts unrelated tables side by side, and checks that each keeps its formula and its breaks.

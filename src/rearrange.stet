@@ -216,6 +216,7 @@ pub fn work_out(sheet: Sheet, addends: [Addend], row: Size, stand_in: StandIn) -
 
   var sum = Fraction(Integer.from_int(0), Integer.from_int(1))
   for at, addend in addends {
+    // The sum is kept in lowest terms, so it only equals the spec's as a ratio.
     invariant sum.value().equals(total_with(sheet, addends[..at], row, stand_in))
 
     value = try stand_in.term(sheet, addend.term, row)

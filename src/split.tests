@@ -152,7 +152,8 @@ test "what's left of a formula where a column is blank doesn't blame the other g
     price = noise(row, 0)
     qty = if row % 30 == 0 { 1 + noise(row, 1, 9) } else { 1 }
     tenths = if row % 30 == 1 { noise(row, 2, 5) } else { 0 }
-    "{price},{if row % 30 == 2 { "" } else { "{qty}" }},{tenths}e-1,{price * (10 * qty - tenths)}e-1"
+    written = if row % 30 == 2 { "" } else { "{qty}" }
+    "{price},{written},{tenths}e-1,{price * (10 * qty - tenths)}e-1"
   })
 
   expect formulas_in(csv)

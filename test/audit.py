@@ -129,7 +129,8 @@ class Entry:
             if more or name == self.target:
                 continue
             for number, other in enumerate(entries, start=1):
-                if line in other.scope and other.target == name and not blanks_among(other.right, row):
+                gives_it = line in other.scope and other.target == name
+                if gives_it and not blanks_among(other.right, row):
                     recorded = Fraction(row[self.target])
                     expected = evaluate(self.terms, {**row, name: evaluate(other.terms, row)})
                     if recorded != expected:

@@ -75,17 +75,9 @@ pub proof fn solves_if_sum_is_zero(value: Ratio, weight: Int, rest: Int) {
 pub proof fn equal_products(product: Ratio, a: Ratio, b: Ratio, like_a: Ratio, like_b: Ratio) {
   require product.equals(a.times(b)), a.equals(like_a), b.equals(like_b)
   claim product.equals(like_a.times(like_b))
-
-  prove a.times(b).equals(like_a.times(like_b))
-
-  equals_is_transitive(product, a.times(b), like_a.times(like_b))
 }
 
 pub proof fn equal_sums(sum: Ratio, a: Ratio, b: Ratio, like_a: Ratio, like_b: Ratio) {
   require sum.equals(a.plus(b)), a.equals(like_a), b.equals(like_b)
   claim sum.equals(like_a.plus(like_b))
-
-  prove a.plus(b).equals(like_a.plus(like_b))
-
-  equals_is_transitive(sum, a.plus(b), like_a.plus(like_b))
 }
