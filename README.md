@@ -119,3 +119,4 @@ and test/shapes.py on 200 tables of random shapes. In the half of those with no 
 each planted formula also has to follow from the report. test/truth.py draws tables with rare,
 steady, blank and repeated values, and checks which formulas are listed and which rows are blamed.
 It also puts unrelated tables side by side, and checks that each keeps its formula and its breaks.
+test/luck.py does the like for unrelated columns and repeated rows, which could fit by luck.

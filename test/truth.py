@@ -4,69 +4,12 @@
 The audit shows that a report's counts are right. This asks whether it lists the right formulas and
 blames the right rows. `truth.py FIRST LAST` tries other seeds.
 """
-import random
 import re
-import sys
 from collections import ChainMap
 from decimal import Decimal
 
-from audit import audit, evaluate
-
-
-def money(rng):
-    return Decimal(rng.randint(100, 99999)) / 100
-
-
-def report_on(rows, *options):
-    return audit([{name: str(value) for name, value in row.items()} for row in rows], *options)
-
-
-def spoil(rng, rows, name, rate, mistakes):
-    """Adds one of `mistakes` to a column in a share of the rows, and returns their lines."""
-    spoiled = rng.sample(range(len(rows)), int(rate * len(rows)))
-    for at in spoiled:
-        rows[at][name] += rng.choice(mistakes)
-    return {at + 2 for at in spoiled}
-
-
-def expect_one_formula(rows, columns, mistakes, *options):
-    report, entries = report_on(rows, *options)
-    assert len(entries) == 1, report
-    assert set().union(*entries[0].zero_sum) == set(columns), report
-    assert set(entries[0].breaking) == mistakes, report
-
-
-def blamed(entries):
-    return set().union(*(set(entry.breaking) & entry.scope for entry in entries))
-
-
-def check_unrelated_columns(rng):
-    """Columns that have nothing to do with a formula are never in it, and excuse no mistake."""
-    rate, most = rng.choice([0.01, 0.1]), rng.choice([1, 1, 2])
-    rows = []
-    for _ in range(200):
-        net, tax = money(rng), money(rng)
-        rare = {f"rare{n}": rng.randint(1, most) * (rng.random() < rate) for n in range(24)}
-        rows.append({"net": net, "tax": tax, "total": net + tax, **rare})
-
-    cent = Decimal("0.01")
-    mistakes = spoil(rng, rows, "total", 0.15, rng.choice([[cent], [cent, -cent], [1]]))
-    expect_one_formula(rows, ["net", "tax", "total"], mistakes, "--tolerance", "20")
-
-
-def check_unrelated_flags(rng):
-    """Nor does a common flag get into a formula, by switching off a part that's usually zero."""
-    rate = rng.choice([0.6, 0.75, 0.9])
-    rows = []
-    for at in range(1000):
-        total, refund = money(rng), money(rng) * (at % 50 == 0)
-        flags = {f"flag{n}": int(rng.random() < rate) for n in range(10)}
-        rows.append({"total": total, "refund": refund, "paid": total - refund, **flags})
-
-    ordinary = [row for row in rows if not row["refund"]]
-    spoil(rng, ordinary, "total", 0.015, [1, -7, 250])
-    wrong = {at + 2 for at, row in enumerate(rows) if row["total"] != row["paid"] + row["refund"]}
-    expect_one_formula(rows, ["total", "refund", "paid"], wrong)
+from audit import evaluate
+from tables import blamed, expect_one_formula, money, report_on, run_checks, spoil
 
 
 def check_steady_column(rng):
@@ -179,25 +122,6 @@ def check_sparse_column(rng):
     rows = [{"extra": extra(row) if rng.random() < filled_rate else "", **row} for row in rows]
     report, entries = report_on(rows)
     assert set().union(*(entry.breaking for entry in entries)) == mistakes, report
-
-
-def check_repeated_rows(rng):
-    """Noise has no formulas, if its rows are copied, or a join puts them beside other columns."""
-    is_joined = rng.random() < 0.5
-    most = rng.choice([1, 2, 4, 9])
-    names = [f"x{n}" for n in range(10)]
-    records = [{name: rng.randint(0, most) for name in names} for _ in range(rng.randint(8, 14))]
-    rows = rng.choices(records, k=300)
-    if is_joined:
-        rows = [{"id": at, "amount": money(rng), **row} for at, row in enumerate(rows)]
-    report, entries = report_on(rows)
-
-    # The four or five records of one group can still fit by luck, as NOTES.md says.
-    for entry in entries:
-        columns = set().union(*entry.zero_sum)
-        supporting = [rows[line - 2] for line in entry.supporting & entry.scope]
-        different = {tuple(row[name] for name in columns) for row in supporting}
-        assert " where " in entry.title and len(different) <= 5, report
 
 
 def check_few_values(rng):
@@ -362,15 +286,12 @@ def check_blank_step(rng):
     assert {int(line) for line in re.findall(r"line (\d+): ", report)} == mistakes, report
 
 
-CHECKS = [
-    check_unrelated_columns,
-    check_unrelated_flags,
+run_checks([
     check_steady_column,
     check_often_blank_column,
     check_rare_event,
     check_excuses,
     check_sparse_column,
-    check_repeated_rows,
     check_few_values,
     check_codes,
     check_unrelated_formulas,
@@ -379,13 +300,4 @@ CHECKS = [
     check_steady_blanks,
     check_twin_formulas,
     check_blank_step,
-]
-
-seeds = range(int(sys.argv[1]), int(sys.argv[2]) + 1) if sys.argv[1:] else range(1, 31)
-for seed in seeds:
-    for check in CHECKS:
-        try:
-            check(random.Random(seed))
-        except Exception:
-            print(f"{check.__name__} failed with seed {seed}", file=sys.stderr)
-            raise
+])
